@@ -1,0 +1,20 @@
+# Notes
+
+## Open questions about the spec
+- **What if batches arrive further out of order than the short window can remember?** The spec asks
+  for both a short window and any arrival order. A window that slides up to the newest batch would
+  have to throw away a late one that it had never seen. So ours waits at a worker's oldest missing
+  batch. One that's 64 or more ahead of that is refused as too early, and has to be offered again.
+- **What if an order is started again after it has ended?** A few words for each open order can't
+  remember every order that ever ended. So that's a new attempt, with an outcome of its own.
+  "Exactly once" holds for each attempt, and an order has one open attempt at most.
+
+## Rules that must always hold
+1. An order whose tasks have all been reported completes, whatever order the reports arrive in.
+2. An order doesn't complete while one of its tasks is unreported. It takes both a zero checksum and
+   as many tasks finished as were created.
+3. Each attempt ends once: it completes, times out or is abandoned, and is never heard of again.
+4. A repeated batch has no effect, and a new batch is never taken for a repeat.
+5. Reports from an attempt that has ended never affect its retry, or any other order.
+6. An open order times out when its deadline has passed, and never before.
+7. An order takes a fixed few words, however many tasks it has.
