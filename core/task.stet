@@ -1,0 +1,52 @@
+// A task, and the report that it leaves when it finishes.
+
+import ./ids
+import ./tally { Tally }
+
+// The caller's own number for an order. Any value will do.
+pub type OrderId = u64
+
+// Tells a tracker from every other, including the one that ran before a restart.
+pub type TrackerId = u64
+
+// A tracker numbers its attempts from 1, and never uses a number twice.
+pub type Serial = u64 where it > 0
+
+// One try at an order. The slot says where the tracker keeps it, so that a report needs no search.
+// Slots are reused, and the serial number says whether the slot still holds this attempt.
+pub data Attempt { serial: Serial, slot: u32 }
+
+// What one or more finished tasks add to their attempt's tally.
+pub data Update { attempt: Attempt, tally: Tally }
+
+// A piece of an order's work that hasn't been reported yet.
+//
+// A task's children are reported together with its own end, and never apart from it. Otherwise the
+// end could arrive first, and the order would look complete. For the same reason a task can't be
+// copied, since one copy wouldn't know of the other's children.
+pub unique type Task {
+  pub readonly order: OrderId,
+  pub readonly id: u64,
+  internal readonly tracker: TrackerId,
+  internal readonly attempt: Attempt,
+  internal readonly children: Tally = Tally { checksum: 0, balance: 0 },
+}
+
+// The first task of an attempt. Its id, and so its children's, differ from any earlier attempt's.
+internal fn root(tracker: TrackerId, order: OrderId, attempt: Attempt) -> Task {
+  Task { order, id: ids.child_id(ids.mix(tracker), attempt.serial), tracker, attempt }
+}
+
+// Creates another task for the same order. It may be handed on, and even finish, before this one.
+pub fn Task.spawn(edit self) -> Task {
+  claim result.order == @order and result.tracker == @tracker and result.attempt == @attempt
+  claim @children == (old @children).merged(tally.created(result.id))
+
+  id = ids.child_id(@id, u64.wrap(@children.balance +% 1))
+  @children = @children.merged(tally.created(id))
+  Task { order: @order, id, tracker: @tracker, attempt: @attempt }
+}
+
+internal fn Task.report(take self) -> Update {
+  Update { attempt: @attempt, tally: @children.merged(tally.finished(@id)) }
+}
