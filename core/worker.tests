@@ -1,0 +1,60 @@
+import ./task as tasks
+import ./tally { Tally }
+
+fn new_worker() -> Worker { Worker.new(WorkerId.new(9, 0)) }
+
+// Every attempt has the same slot, as a retry may.
+fn first_task(serial: Int) -> Task { tasks.root(9, 100, Attempt { serial: u64(serial), slot: 0 }) }
+
+test "batches are numbered with no gaps, and none is empty" {
+  var worker = new_worker()
+  for sequence in 0..3 {
+    expect worker.flush() is none
+    worker.finish(first_task(1))
+    expect worker.pending() == 1
+    expect worker.flush() is some(batch) and batch.sequence == sequence
+    expect worker.pending() == 0
+  }
+}
+
+test "a task from another tracker is refused" {
+  var worker = Worker.new(WorkerId.new(10, 0))
+  expect worker.finish(first_task(1)) fails ForeignTask {}
+  expect worker.flush() is none
+}
+
+test "a batch has one update for each attempt, however far its table has grown" {
+  var worker = new_worker()
+  for attempts in [5000, 3, 700] {
+    for _ in 0..3 {
+      for serial in 1..=attempts { worker.finish(first_task(serial * 4181)) }
+    }
+
+    batch = worker.flush() else panic("tasks were finished")
+    expect batch.updates.size == attempts
+    expect batch.updates.all(update => update.tally.balance == -3)
+  }
+}
+
+test "a batch adds up to its tasks' reports" (rounds: List<List<(u8, u8)>>) {
+  var worker = new_worker()
+  for round in rounds {
+    var expected = Map<u64, Tally>()
+    for (attempt, children) in round {
+      var task = first_task(Int(attempt) + 1)
+      edit sum = expected.get_or_insert(task.attempt.serial, Tally { checksum: 0, balance: 0 })
+      for _ in 0..Int(children) % 4 {
+        sum.checksum ^= task.spawn().id
+        sum.balance += 1
+      }
+
+      sum.checksum ^= task.id
+      sum.balance -= 1
+      worker.finish(task)
+    }
+
+    updates = worker.flush()?.updates else []
+    expect updates.size == expected.size
+    for update in updates { expect expected.get(update.attempt.serial) == update.tally }
+  }
+}
