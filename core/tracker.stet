@@ -1,0 +1,104 @@
+// Follows the open orders, and says when each one ends.
+
+import ./directory { Capacity, Directory }
+import ./entry { Entry }
+import ./tally
+import ./task { Attempt, OrderId, Serial, Task, TrackerId }
+import ./window { Sequence, Window }
+import ./worker { Batch, WorkerId }
+
+pub unique type Tracker {
+  id: TrackerId,
+  directory: Directory,
+  entries: List<Entry>,  // By slot.
+  next_serial: Serial,
+  windows: Map<Int, Window>,  // By worker number.
+  next_worker: Int,
+}
+
+pub type StartRefusal = already_open | full
+
+pub StartRefusal is Shown {
+  fn text(self) -> Text {
+    match self {
+      :already_open => "the order already has an open attempt"
+      :full => "the tracker already has as many open orders as its capacity allows"
+    }
+  }
+}
+
+// A batch that's :repeated has been counted already. One that's :too_early hasn't, and has to be
+// offered again after the missing batch, whose sequence number the case holds.
+pub type BatchRefusal = repeated | too_early(Sequence) | unknown_worker
+
+pub BatchRefusal is Shown {
+  fn text(self) -> Text {
+    match self {
+      :repeated => "the batch is a repeat"
+      :too_early(missing) => "the batch is too far ahead of batch {missing}, which is missing"
+      :unknown_worker => "the batch's worker was removed, or belongs to another tracker"
+    }
+  }
+}
+
+// Makes a tracker with room for this many open orders, and allocates all of that room.
+//
+// Choose the id at random. It keeps out tasks and batches that are left over from an earlier
+// tracker, and it seeds the task ids.
+pub fn Tracker.new(capacity: Capacity, id: TrackerId) -> Tracker {
+  Tracker {
+    id,
+    directory: Directory.new(capacity, id),
+    entries: List.filled(capacity, entry.vacant),
+    next_serial: 1,
+    windows: Map(),
+    next_worker: 0,
+  }
+}
+
+pub fn Tracker.open_orders(self) -> Size { @directory.size }
+
+pub fn Tracker.is_open(self, order: OrderId) -> Bool { @directory.find(order) is not none }
+
+// Opens a new attempt at an order, and returns its first task.
+pub fn Tracker.start(edit self, order: OrderId) -> Task fails StartRefusal {
+  if @is_open(order) { fail :already_open }
+  slot = @directory.add(order) else fail :full
+
+  first = task.root(@id, order, Attempt { serial: @next_serial, slot })
+  @entries[slot] = Entry { serial: @next_serial, tally: tally.created(first.id) }
+  @next_serial += 1
+  first
+}
+
+// Returns the id for a new Worker. A worker that restarts needs a new one.
+pub fn Tracker.add_worker(edit self) -> WorkerId {
+  worker = WorkerId.new(@id, @next_worker)
+  @windows[worker.number] = Window.new()
+  @next_worker += 1
+  worker
+}
+
+// Counts a batch's reports, and returns the orders that they complete. Reports from attempts that
+// have ended are ignored. A batch that's refused changes nothing.
+pub fn Tracker.apply(edit self, batch: Batch) -> List<OrderId> fails BatchRefusal {
+  @admit(batch.worker, batch.sequence)
+
+  var completed = List<OrderId>()
+  for update in batch.updates {
+    slot = update.attempt.slot
+    if @entries[slot].absorb(update) { completed.push(@directory.remove(slot)) }
+  }
+
+  completed
+}
+
+fn Tracker.admit(edit self, worker: WorkerId, sequence: Sequence) fails BatchRefusal {
+  if worker.tracker != @id { fail :unknown_worker }
+  edit seen = @windows.get(worker.number) else fail :unknown_worker
+  match seen.admit(sequence) {
+    :fresh => {}
+    :repeated => fail :repeated
+    :too_early => fail :too_early(seen.oldest_missing)
+  }
+}

@@ -1,0 +1,78 @@
+import orderxor { Batch, Tracker, Worker }
+import ./helpers { report }
+
+test "an order with one task completes when that's reported" {
+  var tracker = Tracker.new(1, 7), worker = Worker.new(tracker.add_worker())
+  task = tracker.start(100)
+  expect task.order == 100 and tracker.is_open(100) and tracker.open_orders() == 1
+  expect tracker.apply(report(edit worker, task)) == [100]
+  expect not tracker.is_open(100) and tracker.open_orders() == 0
+}
+
+test "five tasks complete at the last report, in each of the 120 arrival orders" {
+  for arrangement in 0..120 {
+    var tracker = Tracker.new(1, 7)
+    var ann = Worker.new(tracker.add_worker()), bo = Worker.new(tracker.add_worker())
+    var checkout = tracker.start(100), ship = checkout.spawn()
+    charge = checkout.spawn()
+    pack = ship.spawn()
+    label = ship.spawn()
+    var waiting: List<Batch> = [
+      report(edit ann, checkout),
+      report(edit bo, ship),
+      report(edit ann, charge),
+      report(edit bo, pack),
+      report(edit ann, label),
+    ]
+
+    var digits = arrangement
+    for left in reverse 1..=5 {
+      batch = waiting.remove(digits % left)
+      digits /= left
+      expect tracker.apply(batch).size == Int(left == 1)
+      expect tracker.apply(batch) fails :repeated
+      expect tracker.is_open(100) == (left > 1)
+    }
+  }
+}
+
+test "one batch can complete several orders, and leave another open" {
+  var tracker = Tracker.new(3, 7), worker = Worker.new(tracker.add_worker())
+  var unfinished = tracker.start(1)
+  _ = unfinished.spawn()
+  worker.finish(unfinished)
+  worker.finish(tracker.start(2))
+  expect tracker.apply(report(edit worker, tracker.start(3))) == [2, 3]
+  expect tracker.is_open(1)
+}
+
+test "a start is refused if the order is open or there's no room" {
+  var tracker = Tracker.new(1, 7), worker = Worker.new(tracker.add_worker())
+  task = tracker.start(100)
+  expect tracker.start(100) fails :already_open
+  expect tracker.start(200) fails :full
+  expect tracker.apply(report(edit worker, task)) == [100]
+  expect tracker.start(200) succeeds
+}
+
+test "a batch that's too early counts when it's offered again" {
+  var tracker = Tracker.new(65, 7), worker = Worker.new(tracker.add_worker())
+  var batches = List<Batch>()
+  for order in 0..65 { batches.push(report(edit worker, tracker.start(u64(order)))) }
+  expect tracker.apply(batches[64]) fails :too_early(0)
+  expect tracker.apply(batches[63]) == [63]
+  expect tracker.apply(batches[0]) == [0]
+  expect tracker.apply(batches[64]) == [64]
+}
+
+test "nothing from before a restart reaches the new tracker" {
+  var before = Tracker.new(2, 7), old_worker = Worker.new(before.add_worker())
+  old_batch = report(edit old_worker, before.start(100))
+  old_task = before.start(200)
+
+  var tracker = Tracker.new(2, 8), worker = Worker.new(tracker.add_worker())
+  task = tracker.start(100)
+  expect tracker.apply(old_batch) fails :unknown_worker
+  expect worker.finish(old_task) fails orderxor.ForeignTask {}
+  expect tracker.apply(report(edit worker, task)) == [100]
+}
