@@ -71,12 +71,26 @@ pub fn Tracker.start(edit self, order: OrderId) -> Task fails StartRefusal {
   first
 }
 
+// Ends an order's attempt, whose reports are ignored from then on. Returns false if it wasn't open,
+// as when it has just completed. So to retry an order, start it again only if this returns true.
+pub fn Tracker.abandon(edit self, order: OrderId) -> Bool {
+  slot = @directory.find(order) else return false
+  _ = @release(slot)
+  true
+}
+
 // Returns the id for a new Worker. A worker that restarts needs a new one.
 pub fn Tracker.add_worker(edit self) -> WorkerId {
   worker = WorkerId.new(@id, @next_worker)
   @windows[worker.number] = Window.new()
   @next_worker += 1
   worker
+}
+
+// Forgets a worker, and refuses any of its batches that arrive later. Returns false if the worker
+// was unknown.
+pub fn Tracker.remove_worker(edit self, worker: WorkerId) -> Bool {
+  worker.tracker == @id and @windows.swap_remove(worker.number) is not none
 }
 
 // Counts a batch's reports, and returns the orders that they complete. Reports from attempts that
@@ -87,10 +101,22 @@ pub fn Tracker.apply(edit self, batch: Batch) -> List<OrderId> fails BatchRefusa
   var completed = List<OrderId>()
   for update in batch.updates {
     slot = update.attempt.slot
-    if @entries[slot].absorb(update) { completed.push(@directory.remove(slot)) }
+    if @entries[slot].absorb(update) { completed.push(@release(slot)) }
   }
 
   completed
+}
+
+// Gives up on a batch that's lost for good, so that its worker's later ones aren't held up. The
+// attempts that it reported on can't complete now. If it does turn up, it's refused as a repeat.
+pub fn Tracker.skip_batch(edit self, worker: WorkerId, sequence: Sequence) fails BatchRefusal {
+  @admit(worker, sequence)
+}
+
+// Every attempt ends here, whatever the reason.
+fn Tracker.release(edit self, slot: u32) -> OrderId {
+  @entries[slot] = entry.vacant
+  @directory.remove(slot)
 }
 
 fn Tracker.admit(edit self, worker: WorkerId, sequence: Sequence) fails BatchRefusal {

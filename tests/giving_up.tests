@@ -1,0 +1,52 @@
+import orderxor { Batch, Tracker, Worker }
+import ./helpers { report }
+
+test "an abandoned attempt's reports neither complete nor spoil its retry" {
+  var tracker = Tracker.new(1, 7), worker = Worker.new(tracker.add_worker())
+  var first = tracker.start(100)
+  early = first.spawn()
+  late = first.spawn()
+  expect tracker.abandon(100) and not tracker.is_open(100)
+  expect tracker.apply(report(edit worker, early)).is_empty()
+
+  var second = tracker.start(100)
+  child = second.spawn()
+  expect tracker.apply(report(edit worker, first)).is_empty()
+
+  // These two share a batch, an order and a slot, and still mustn't be merged.
+  worker.finish(late)
+  expect tracker.apply(report(edit worker, second)).is_empty()
+  expect tracker.apply(report(edit worker, child)) == [100]
+}
+
+test "an order that has completed can't be abandoned" {
+  var tracker = Tracker.new(1, 7), worker = Worker.new(tracker.add_worker())
+  expect tracker.apply(report(edit worker, tracker.start(100))) == [100]
+  expect not tracker.abandon(100)
+}
+
+test "skipping a lost batch lets later ones in, and doesn't complete its order" {
+  var tracker = Tracker.new(65, 7), worker = Worker.new(tracker.add_worker())
+  var batches = List<Batch>()
+  for order in 0..65 { batches.push(report(edit worker, tracker.start(u64(order)))) }
+  expect tracker.apply(batches[64]) fails :too_early(0)
+  tracker.skip_batch(worker.id, 0)
+  expect tracker.apply(batches[64]) == [64]
+  expect tracker.apply(batches[0]) fails :repeated
+  expect tracker.is_open(0)
+}
+
+test "a removed worker's batches are refused, and its id isn't issued again" {
+  var tracker = Tracker.new(1, 7), worker = Worker.new(tracker.add_worker())
+  batch = report(edit worker, tracker.start(100))
+  expect tracker.remove_worker(worker.id) and not tracker.remove_worker(worker.id)
+  expect tracker.add_worker() != worker.id
+  expect tracker.apply(batch) fails :unknown_worker
+}
+
+test "another tracker's worker can't be used to remove ours" {
+  var tracker = Tracker.new(1, 7), other = Tracker.new(1, 8)
+  ours = tracker.add_worker()
+  expect not tracker.remove_worker(other.add_worker())
+  expect tracker.remove_worker(ours)
+}
