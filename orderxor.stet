@@ -3,7 +3,7 @@
 //
 // A Tracker starts an order and returns its first Task. A Task may spawn more. Workers finish
 // tasks, and merge their reports into Batches. The Tracker applies those, and returns the orders
-// that they complete.
+// that they complete. It also says which orders have timed out.
 
 pub module
 

@@ -1,5 +1,6 @@
 // Follows the open orders, and says when each one ends.
 
+import ./deadlines { Deadlines }
 import ./directory { Capacity, Directory }
 import ./entry { Entry }
 import ./tally
@@ -11,6 +12,7 @@ pub unique type Tracker {
   id: TrackerId,
   directory: Directory,
   entries: List<Entry>,  // By slot.
+  deadlines: Deadlines,
   next_serial: Serial,
   windows: Map<Int, Window>,  // By worker number.
   next_worker: Int,
@@ -50,6 +52,7 @@ pub fn Tracker.new(capacity: Capacity, id: TrackerId) -> Tracker {
     id,
     directory: Directory.new(capacity, id),
     entries: List.filled(capacity, entry.vacant),
+    deadlines: Deadlines.new(capacity),
     next_serial: 1,
     windows: Map(),
     next_worker: 0,
@@ -60,15 +63,26 @@ pub fn Tracker.open_orders(self) -> Size { @directory.size }
 
 pub fn Tracker.is_open(self, order: OrderId) -> Bool { @directory.find(order) is not none }
 
-// Opens a new attempt at an order, and returns its first task.
-pub fn Tracker.start(edit self, order: OrderId) -> Task fails StartRefusal {
+// Opens a new attempt at an order, and returns its first task. The deadline is the last moment at
+// which it's still on time.
+pub fn Tracker.start(edit self, order: OrderId, deadline: MonotonicTime) -> Task
+    fails StartRefusal {
   if @is_open(order) { fail :already_open }
   slot = @directory.add(order) else fail :full
 
   first = task.root(@id, order, Attempt { serial: @next_serial, slot })
   @entries[slot] = Entry { serial: @next_serial, tally: tally.created(first.id) }
+  @deadlines.set(slot, deadline)
   @next_serial += 1
   first
+}
+
+// Ends the attempts whose deadlines are earlier than now, and returns their orders, in no
+// particular order. To retry one, start it again.
+pub fn Tracker.expire(edit self, now: MonotonicTime) -> List<OrderId> {
+  var timed_out = List<OrderId>()
+  for slot in @deadlines.take_passed(now) { timed_out.push(@release(slot)) }
+  timed_out
 }
 
 // Ends an order's attempt, whose reports are ignored from then on. Returns false if it wasn't open,
@@ -116,6 +130,7 @@ pub fn Tracker.skip_batch(edit self, worker: WorkerId, sequence: Sequence) fails
 // Every attempt ends here, whatever the reason.
 fn Tracker.release(edit self, slot: u32) -> OrderId {
   @entries[slot] = entry.vacant
+  @deadlines.clear(slot)
   @directory.remove(slot)
 }
 

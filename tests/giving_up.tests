@@ -1,15 +1,15 @@
 import orderxor { Batch, Tracker, Worker }
-import ./helpers { report }
+import ./helpers { far_off, report }
 
 test "an abandoned attempt's reports neither complete nor spoil its retry" {
   var tracker = Tracker.new(1, 7), worker = Worker.new(tracker.add_worker())
-  var first = tracker.start(100)
+  var first = tracker.start(100, far_off)
   early = first.spawn()
   late = first.spawn()
   expect tracker.abandon(100) and not tracker.is_open(100)
   expect tracker.apply(report(edit worker, early)).is_empty()
 
-  var second = tracker.start(100)
+  var second = tracker.start(100, far_off)
   child = second.spawn()
   expect tracker.apply(report(edit worker, first)).is_empty()
 
@@ -21,14 +21,17 @@ test "an abandoned attempt's reports neither complete nor spoil its retry" {
 
 test "an order that has completed can't be abandoned" {
   var tracker = Tracker.new(1, 7), worker = Worker.new(tracker.add_worker())
-  expect tracker.apply(report(edit worker, tracker.start(100))) == [100]
+  expect tracker.apply(report(edit worker, tracker.start(100, far_off))) == [100]
   expect not tracker.abandon(100)
 }
 
 test "skipping a lost batch lets later ones in, and doesn't complete its order" {
   var tracker = Tracker.new(65, 7), worker = Worker.new(tracker.add_worker())
   var batches = List<Batch>()
-  for order in 0..65 { batches.push(report(edit worker, tracker.start(u64(order)))) }
+  for order in 0..65 {
+    batches.push(report(edit worker, tracker.start(u64(order), far_off)))
+  }
+
   expect tracker.apply(batches[64]) fails :too_early(0)
   tracker.skip_batch(worker.id, 0)
   expect tracker.apply(batches[64]) == [64]
@@ -38,7 +41,7 @@ test "skipping a lost batch lets later ones in, and doesn't complete its order" 
 
 test "a removed worker's batches are refused, and its id isn't issued again" {
   var tracker = Tracker.new(1, 7), worker = Worker.new(tracker.add_worker())
-  batch = report(edit worker, tracker.start(100))
+  batch = report(edit worker, tracker.start(100, far_off))
   expect tracker.remove_worker(worker.id) and not tracker.remove_worker(worker.id)
   expect tracker.add_worker() != worker.id
   expect tracker.apply(batch) fails :unknown_worker

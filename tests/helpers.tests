@@ -1,5 +1,9 @@
 import orderxor { Batch, Task, Worker }
 
+pub const far_off = MonotonicTime.distant_future()
+
+pub fn at(seconds: Int) -> MonotonicTime { MonotonicTime.distant_past() + 1s * seconds }
+
 // Finishes a task, and returns a batch that reports it.
 pub fn report(edit worker: Worker, take task: Task) -> Batch {
   worker.finish(task)
