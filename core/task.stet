@@ -1,5 +1,6 @@
 // A task, and the report that it leaves when it finishes.
 
+import bytes { Bytes }
 import ./ids
 import ./tally { Tally }
 
@@ -49,4 +50,25 @@ pub fn Task.spawn(edit self) -> Task {
 
 internal fn Task.report(take self) -> Update {
   Update { attempt: @attempt, tally: @children.merged(tally.finished(@id)) }
+}
+
+// A task as it's sent, which unlike a Task can be copied.
+data SentTask is Bytes {
+  order: OrderId,
+  id: u64,
+  tracker: TrackerId,
+  attempt: Attempt,
+  children: Tally,
+}
+
+// Gives the task up, to go on a queue or to another process.
+pub fn Task.into_bytes(take self) -> List<u8> {
+  Task { order, id, tracker, attempt, children } = take self
+  bytes.encode(SentTask { order, id, tracker, attempt, children })
+}
+
+// Returns none if the bytes aren't a task.
+pub fn Task.from_bytes(input: [u8]) -> Task? {
+  SentTask { order, id, tracker, attempt, children } = try bytes.try_decode<SentTask>(input)
+  Task { order, id, tracker, attempt, children }
 }

@@ -115,7 +115,9 @@ pub fn Tracker.apply(edit self, batch: Batch) -> List<OrderId> fails BatchRefusa
   var completed = List<OrderId>()
   for update in batch.updates {
     slot = update.attempt.slot
-    if @entries[slot].absorb(update) { completed.push(@release(slot)) }
+
+    // A batch may have come from bytes, and so may name a slot that no attempt ever had.
+    if slot < @entries.size and @entries[slot].absorb(update) { completed.push(@release(slot)) }
   }
 
   completed

@@ -1,5 +1,6 @@
 // Merges the reports of finished tasks into numbered batches, with one update for each attempt.
 
+import bytes { Bytes }
 import ./ids
 import ./task { Attempt, Task, TrackerId, Update }
 import ./window { Sequence }
@@ -9,10 +10,16 @@ import ./window { Sequence }
 pub type WorkerId { internal readonly tracker: TrackerId, internal readonly number: Int }
 
 pub WorkerId is Equal
+WorkerId is Bytes
 
 internal fn WorkerId.new(tracker: TrackerId, number: Int) -> WorkerId {
   WorkerId { tracker, number }
 }
+
+pub fn WorkerId.to_bytes(self) -> List<u8> { bytes.encode(self) }
+
+// Returns none if the bytes aren't a worker's id.
+pub fn WorkerId.from_bytes(input: [u8]) -> WorkerId? { bytes.try_decode<WorkerId>(input) }
 
 // It's safe to deliver a batch any number of times.
 pub type Batch {
@@ -20,6 +27,13 @@ pub type Batch {
   pub readonly sequence: Sequence,
   internal readonly updates: List<Update>,
 }
+
+Batch is Bytes
+
+pub fn Batch.to_bytes(self) -> List<u8> { bytes.encode(self) }
+
+// Returns none if the bytes aren't a batch.
+pub fn Batch.from_bytes(input: [u8]) -> Batch? { bytes.try_decode<Batch>(input) }
 
 pub unique type Worker {
   pub readonly id: WorkerId,

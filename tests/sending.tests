@@ -1,0 +1,73 @@
+import orderxor { Batch, Task, Tracker, Worker, WorkerId }
+import ./helpers { at, far_off, report }
+
+fn received(message: [u8]) -> Task { Task.from_bytes(message) else panic("it was a task") }
+
+test "an order completes with a worker that only gets and sends bytes" (order: u64, id: u64) {
+  var tracker = Tracker.new(1, id)
+  worker_id = WorkerId.from_bytes(tracker.add_worker().to_bytes()) else panic("it was an id")
+  var worker = Worker.new(worker_id)
+
+  // The parent is passed on between its two spawns, and has to remember the first.
+  var parent = tracker.start(order, far_off)
+  first = parent.spawn().into_bytes()
+  parent = received(parent.into_bytes())
+  second = parent.spawn().into_bytes()
+
+  for position, message in [parent.into_bytes(), first, second] {
+    task = received(message)
+    expect task.order == order
+    batch = Batch.from_bytes(report(edit worker, task).to_bytes()) else panic("it was a batch")
+    expect tracker.apply(batch).size == Int(position == 2)
+    expect tracker.apply(batch) fails :repeated
+  }
+}
+
+test "bytes that are cut short, or are something else, are refused" {
+  var tracker = Tracker.new(2, 7), worker = Worker.new(tracker.add_worker())
+  task = tracker.start(100, far_off).into_bytes()
+  batch = report(edit worker, tracker.start(200, far_off)).to_bytes()
+  for size in 0..task.size { expect Task.from_bytes(task[..size]) is none }
+  for size in 0..batch.size { expect Batch.from_bytes(batch[..size]) is none }
+  expect Task.from_bytes(batch) is none and Batch.from_bytes(task) is none
+  expect WorkerId.from_bytes(task) is none
+}
+
+test "no change to one byte of a batch panics, or ends an order that it didn't report" {
+  var sender = Tracker.new(3, 7), worker = Worker.new(sender.add_worker())
+  message = report(edit worker, sender.start(100, far_off)).to_bytes()
+  for position in 0..message.size {
+    for value in 0..256 {
+      var damaged = copy message
+      damaged[position] = u8(value)
+      batch = Batch.from_bytes(damaged) else continue
+
+      var tracker = Tracker.new(3, 7)
+      _ = tracker.add_worker()
+      _ = tracker.start(100, far_off)
+      _ = tracker.start(200, far_off)
+      completed = tracker.apply(batch) catch _ { continue }
+      expect completed.all(order => order == 100) and tracker.is_open(200)
+    }
+  }
+}
+
+test "a task that's run twice doesn't stand in for one that hasn't run" {
+  var tracker = Tracker.new(1, 7), worker = Worker.new(tracker.add_worker())
+  var parent = tracker.start(100, at(5))
+  twice = parent.spawn().into_bytes()
+  last = parent.spawn()
+  for task in take [parent, received(twice), received(twice), last] {
+    expect tracker.apply(report(edit worker, task)).is_empty()
+  }
+
+  expect tracker.expire(at(6)) == [100]
+}
+
+test "three reports of one task cancel its id, but the counts keep the order open" {
+  var tracker = Tracker.new(1, 7), worker = Worker.new(tracker.add_worker())
+  message = tracker.start(100, far_off).into_bytes()
+  worker.finish(received(message))
+  worker.finish(received(message))
+  expect tracker.apply(report(edit worker, received(message))).is_empty()
+}
