@@ -76,6 +76,14 @@ pub fn Directory.remove(edit self, slot: u32) -> OrderId {
   order
 }
 
+// A removal reads the slot, and then the bucket that it leads to. These fetch each ahead of time.
+pub fn Directory.prefetch_slot(self, slot: u32) {
+  @orders.prefetch(slot)
+  @next.prefetch(slot)
+}
+
+pub fn Directory.prefetch_bucket(self, slot: u32) { @heads.prefetch(@bucket(@orders[slot])) }
+
 fn Directory.bucket(self, order: OrderId) -> Int {
   Int(ids.mix(order ^ @salt).mul_high(u64(@heads.size)))
 }

@@ -8,6 +8,10 @@ import ./task { Attempt, OrderId, Serial, Task, TrackerId }
 import ./window { Sequence, Window }
 import ./worker { Batch, WorkerId }
 
+// With a million orders, most of the time goes to cache misses. So a loop asks for memory this many
+// items before it needs it.
+const lookahead = 16
+
 pub unique type Tracker {
   id: TrackerId,
   directory: Directory,
@@ -80,9 +84,7 @@ pub fn Tracker.start(edit self, order: OrderId, deadline: MonotonicTime) -> Task
 // Ends the attempts whose deadlines are earlier than now, and returns their orders, in no
 // particular order. To retry one, start it again.
 pub fn Tracker.expire(edit self, now: MonotonicTime) -> List<OrderId> {
-  var timed_out = List<OrderId>()
-  for slot in @deadlines.take_passed(now) { timed_out.push(@release(slot)) }
-  timed_out
+  @release_all(@deadlines.take_passed(now))
 }
 
 // Ends an order's attempt, whose reports are ignored from then on. Returns false if it wasn't open,
@@ -112,21 +114,39 @@ pub fn Tracker.remove_worker(edit self, worker: WorkerId) -> Bool {
 pub fn Tracker.apply(edit self, batch: Batch) -> List<OrderId> fails BatchRefusal {
   @admit(batch.worker, batch.sequence)
 
-  var completed = List<OrderId>()
-  for update in batch.updates {
-    slot = update.attempt.slot
+  var completed = List<u32>()
+  for position, update in batch.updates {
+    if batch.updates.get(position + lookahead) is some(later) {
+      @entries.prefetch(later.attempt.slot)
+    }
 
     // A batch may have come from bytes, and so may name a slot that no attempt ever had.
-    if slot < @entries.size and @entries[slot].absorb(update) { completed.push(@release(slot)) }
+    slot = update.attempt.slot
+    if slot < @entries.size and @entries[slot].absorb(update) {
+      @directory.prefetch_slot(slot)
+      completed.push(slot)
+    }
   }
 
-  completed
+  @release_all(completed)
 }
 
 // Gives up on a batch that's lost for good, so that its worker's later ones aren't held up. The
 // attempts that it reported on can't complete now. If it does turn up, it's refused as a repeat.
 pub fn Tracker.skip_batch(edit self, worker: WorkerId, sequence: Sequence) fails BatchRefusal {
   @admit(worker, sequence)
+}
+
+fn Tracker.release_all(edit self, slots: [u32]) -> List<OrderId> {
+  var orders = List<OrderId>()
+  orders.reserve(slots.size)
+  for slot in slots.first_items(lookahead) { @directory.prefetch_bucket(slot) }
+  for position, slot in slots {
+    if slots.get(position + lookahead) is some(later) { @directory.prefetch_bucket(later) }
+    orders.push(@release(slot))
+  }
+
+  orders
 }
 
 // Every attempt ends here, whatever the reason.
