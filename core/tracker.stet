@@ -4,7 +4,7 @@ import ./deadlines { Deadlines }
 import ./directory { Capacity, Directory }
 import ./entry { Entry }
 import ./tally
-import ./task { Attempt, OrderId, Serial, Task, TrackerId }
+import ./task { Attempt, OrderId, Serial, Task, TrackerId, Update }
 import ./window { Sequence, Window }
 import ./worker { Batch, WorkerId }
 
@@ -21,6 +21,15 @@ pub unique type Tracker {
   windows: Map<Int, Window>,  // By worker number.
   next_worker: Int,
 }
+  // Together with start's claim, this means that no two attempts have the same serial number.
+  claim every pub method { @next_serial >= old @next_serial }
+  claim every pub method except [add_worker, remove_worker] {
+    every worker: WorkerId {
+      every sequence: Sequence {
+        if (old self).has_seen(worker, sequence) { @has_seen(worker, sequence) }
+      }
+    }
+  }
 
 pub type StartRefusal = already_open | full
 
@@ -112,10 +121,35 @@ pub fn Tracker.remove_worker(edit self, worker: WorkerId) -> Bool {
 // Counts a batch's reports, and returns the orders that they complete. Reports from attempts that
 // have ended are ignored. A batch that's refused changes nothing.
 pub fn Tracker.apply(edit self, batch: Batch) -> List<OrderId> fails BatchRefusal {
+  // Each batch counts once, and counting it makes no other batch look like a repeat.
+  claim if fails { identical(self, old self) }
+  claim succeeds == (old self).awaits(batch.worker, batch.sequence)
+  claim if succeeds { @has_seen(batch.worker, batch.sequence) }
+  claim if (old self).has_seen(batch.worker, batch.sequence) { fails }
+  claim every worker: WorkerId {
+    every sequence: Sequence {
+      @has_seen(worker, sequence)
+        == ((old self).has_seen(worker, sequence)
+          or succeeds and worker == batch.worker and sequence == batch.sequence)
+    }
+  }
+
+  // An attempt's entry is only changed by reports that have its own serial number.
+  claim @entries.size == old @entries.size
+  claim every slot, before in old @entries {
+    @entries[slot] == before or has_update_for(batch.updates, before.serial)
+  }
+
   @admit(batch.worker, batch.sequence)
 
   var completed = List<u32>()
   for position, update in batch.updates {
+    invariant @entries.size == old @entries.size
+    invariant every slot in completed { slot < @entries.size and @entries[slot] == entry.vacant }
+    invariant every slot, before in old @entries {
+      @entries[slot] == before or has_update_for(batch.updates, before.serial)
+    }
+
     if batch.updates.get(position + lookahead) is some(later) {
       @entries.prefetch(later.attempt.slot)
     }
@@ -138,6 +172,12 @@ pub fn Tracker.skip_batch(edit self, worker: WorkerId, sequence: Sequence) fails
 }
 
 fn Tracker.release_all(edit self, slots: [u32]) -> List<OrderId> {
+  claim @entries.size == old @entries.size
+  claim every slot, before in old @entries {
+    @entries[slot] == before
+      or @entries[slot] == entry.vacant and any released in slots { released == slot }
+  }
+
   var orders = List<OrderId>()
   orders.reserve(slots.size)
   for slot in slots.first_items(lookahead) { @directory.prefetch_bucket(slot) }
@@ -164,4 +204,20 @@ fn Tracker.admit(edit self, worker: WorkerId, sequence: Sequence) fails BatchRef
     :repeated => fail :repeated
     :too_early => fail :too_early(seen.oldest_missing)
   }
+}
+
+spec fn Tracker.has_seen(self, worker: WorkerId, sequence: Sequence) -> Bool {
+  worker.tracker == @id and @windows.get(worker.number) is some(seen) and seen.has(sequence)
+}
+
+// Whether a batch is new, is from a known worker, and is within that worker's window.
+spec fn Tracker.awaits(self, worker: WorkerId, sequence: Sequence) -> Bool {
+  worker.tracker == @id
+    and @windows.get(worker.number) is some(seen)
+    and not seen.has(sequence)
+    and sequence - seen.oldest_missing < 64
+}
+
+spec fn has_update_for(updates: [Update], serial: u64) -> Bool {
+  any update in updates { update.attempt.serial == serial }
 }
