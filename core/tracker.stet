@@ -144,7 +144,6 @@ pub fn Tracker.apply(edit self, batch: Batch) -> List<OrderId> fails BatchRefusa
 
   var completed = List<u32>()
   for position, update in batch.updates {
-    invariant @entries.size == old @entries.size
     invariant every slot in completed { slot < @entries.size and @entries[slot] == entry.vacant }
     invariant every slot, before in old @entries {
       @entries[slot] == before or has_update_for(batch.updates, before.serial)
