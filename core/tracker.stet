@@ -80,6 +80,9 @@ pub fn Tracker.is_open(self, order: OrderId) -> Bool { @directory.find(order) is
 // which it's still on time.
 pub fn Tracker.start(edit self, order: OrderId, deadline: MonotonicTime) -> Task
     fails StartRefusal {
+  claim if fails { identical(self, old self) }
+  claim if succeeds { old @next_serial <= result.attempt.serial < @next_serial }
+
   if @is_open(order) { fail :already_open }
   slot = @directory.add(order) else fail :full
 
