@@ -82,6 +82,7 @@ pub fn Tracker.start(edit self, order: OrderId, deadline: MonotonicTime) -> Task
     fails StartRefusal {
   claim if fails { identical(self, old self) }
   claim if succeeds { old @next_serial <= result.attempt.serial < @next_serial }
+  claim never allocates
 
   if @is_open(order) { fail :already_open }
   slot = @directory.add(order) else fail :full
