@@ -18,3 +18,17 @@
 5. Reports from an attempt that has ended never affect its retry, or any other order.
 6. An open order times out when its deadline has passed, and never before.
 7. An order takes a fixed few words, however many tasks it has.
+
+## Other rules that a user would notice
+- An order is still on time at its deadline exactly. One whose deadline is `distant_future()` never
+  times out.
+- An order only times out in a call of `expire`. If its last report is applied first, it completes,
+  even after its deadline.
+- A full tracker refuses a new order. It never grows, and never drops an open order to make room.
+- A tracker's capacity is from 1 to 2^32 - 1, since slots are numbered in 32 bits.
+- A tracker isn't saved. After a restart, its open orders have to be started again on a tracker with
+  a new id. The old one's batches are then refused as `:unknown_worker`, and its tasks as
+  `ForeignTask`.
+- A batch that was skipped is refused as `:repeated` if it turns up after all.
+- `from_bytes` refuses bytes of the wrong shape, but has no checksum of its own. Catching damage on
+  the way is the transport's job.
