@@ -1,22 +1,28 @@
 // Runs the package beside a plain model, which has no checksums, slots or windows. It lists every
 // unreported task and every batch that has arrived, and numbers tasks and batches for itself.
 
-import orderxor { Batch, Task, Tracker, Worker }
+import orderxor { Batch, BatchRefusal, Task, Tracker, Worker }
 import random
-import ./helpers { at }
-
-const capacity = 4
-const order_count = 6
-const worker_count = 2
+import ./helpers { at, far_off }
 
 data OpenOrder { deadline: Int, unreported: Set<Int> }
-data Sent { batch: Batch, worker: Int, number: Int, tasks: List<Int> }
+data Sent { batch: Batch, worker: Int, number: Int, tasks: Set<Int> }
 type Running { task: Task, number: Int, first_of_attempt: Int }
-type Desk { worker: Worker, finished: List<Int> = [], sent: Int = 0, arrived: Set<Int> = Set() }
+
+type Desk {
+  worker: Worker,
+  finished: Set<Int> = Set(),
+  sent: Int = 0,
+  arrived: Set<Int> = Set(),  // The batches that were applied or skipped.
+  skipped: Set<Int> = Set(),
+  is_removed: Bool = false,
+}
 
 type World {
+  capacity: Int,
+  order_count: Int,
   tracker: Tracker,
-  desks: List<Desk>,
+  desks: List<Desk> = [],
   running: List<Running> = [],
   sent: List<Sent> = [],
   open: Map<u64, OpenOrder> = Map(),
@@ -34,45 +40,49 @@ type Step =
   | deliver(u16)
   | abandon(u8)
   | tick
+  | skip(u8, u8)
+  | add_worker
+  | remove_worker(u8)
 
-fn World.new(id: u64) -> World {
-  var tracker = Tracker.new(capacity, id), desks = List<Desk>()
-  for _ in 0..worker_count {
-    desks.push(Desk { worker: Worker.new(tracker.add_worker()) })
-  }
-
-  World { tracker, desks }
+// It begins with two workers, and has two more orders than there's room for.
+fn World.new(id: u64, capacity: Int) -> World {
+  var world = World { capacity, order_count: capacity + 2, tracker: Tracker.new(capacity, id) }
+  for _ in 0..2 { world.add_worker() }
+  world
 }
 
 fn World.step(edit self, step: Step) {
   match step {
-    :start(order, time) => @start(u64(order % order_count), @now + Int(time) % 8)
+    :start(order, time) => @start(u64(Int(order) % @order_count), @now + Int(time) % 8)
     :spawn(task) => if @running.size > 0 { @spawn(Int(task) % @running.size) }
     :finish(task, worker) => if @running.size > 0 {
-      @finish(Int(task) % @running.size, Int(worker) % worker_count)
+      @finish(Int(task) % @running.size, Int(worker) % @desks.size)
     }
-    :flush(worker) => @flush(Int(worker) % worker_count)
+    :flush(worker) => @flush(Int(worker) % @desks.size)
     :deliver(batch) => if @sent.size > 0 { @deliver(@sent.size - 1 - Int(batch) % @sent.size) }
-    :abandon(pick) => {
-      order = u64(pick % order_count)
-      expect @tracker.abandon(order) == (@open.swap_remove(order) is not none)
+    :abandon(order) => @abandon(u64(Int(order) % @order_count))
+    :tick => @tick()
+    :skip(pick, offset) => {
+      // From just behind the worker's window to just beyond it, whether or not it has been sent.
+      worker = Int(pick) % @desks.size
+      @skip(worker, max(0, @desks[worker].oldest_missing() - 2 + Int(offset) % 68))
     }
-    :tick => {
-      @now += 1
-      now = @now
-      late = @end_orders(order => order.deadline < now)
-      expect @tracker.expire(at(@now)).sorted() == late
-    }
+    :add_worker => @add_worker()
+    :remove_worker(worker) => @remove_worker(Int(worker) % @desks.size)
   }
 
+  @compare_open_orders()
+}
+
+fn World.compare_open_orders(self) {
   expect @tracker.open_orders() == @open.size
-  for order in 0..order_count { expect @tracker.is_open(u64(order)) == @open.has(u64(order)) }
+  for order in 0..@order_count { expect @tracker.is_open(u64(order)) == @open.has(u64(order)) }
 }
 
 fn World.start(edit self, order: u64, deadline: Int) {
   if @open.has(order) {
     expect @tracker.start(order, at(deadline)) fails :already_open
-  } else if @open.size == capacity {
+  } else if @open.size == @capacity {
     expect @tracker.start(order, at(deadline)) fails :full
   } else {
     @task_count += 1
@@ -103,7 +113,7 @@ fn World.spawn(edit self, parent: Int) {
 fn World.finish(edit self, position: Int, worker: Int) {
   Running { task, number, .. } = @running.remove(position)
   @desks[worker].worker.finish(task)
-  @desks[worker].finished.push(number)
+  @desks[worker].finished.add(number)
 }
 
 fn World.flush(edit self, worker: Int) {
@@ -111,64 +121,175 @@ fn World.flush(edit self, worker: Int) {
   flushed = desk.worker.flush()
   expect (flushed is none) == desk.finished.is_empty()
   batch = flushed else return
-  @sent.push(Sent { batch, worker, number: desk.sent, tasks: replace(edit desk.finished, []) })
+  @sent.push(Sent { batch, worker, number: desk.sent, tasks: replace(edit desk.finished, Set()) })
   desk.sent += 1
+}
+
+fn Desk.oldest_missing(self) -> Int {
+  var missing = 0
+  while @arrived.has(missing) { missing += 1 }
+  missing
+}
+
+fn Desk.refusal(self, number: Int) -> BatchRefusal? {
+  if @is_removed { return :unknown_worker }
+  if @arrived.has(number) { return :repeated }
+  missing = @oldest_missing()
+  if number >= missing + 64 { :too_early(missing) } else { none }
 }
 
 fn World.deliver(edit self, position: Int) {
   sent = copy @sent[position]
-  var missing = 0
-  while @desks[sent.worker].arrived.has(missing) { missing += 1 }
-
-  if @desks[sent.worker].arrived.has(sent.number) {
-    expect @tracker.apply(sent.batch) fails :repeated
-  } else if sent.number >= missing + 64 {
-    expect @tracker.apply(sent.batch) fails :too_early(_)
-  } else {
-    @desks[sent.worker].arrived.add(sent.number)
-    for _, edit order in @open { order.unreported.retain(task => not sent.tasks.has(task)) }
-    complete = @end_orders(order => order.unreported.is_empty())
-    expect @tracker.apply(sent.batch).sorted() == complete
+  expected = @desks[sent.worker].refusal(sent.number)
+  completed = @tracker.apply(sent.batch) catch refusal {
+    expect refusal == expected
+    return
   }
+
+  expect expected is none
+  @desks[sent.worker].arrived.add(sent.number)
+  for _, edit order in @open { order.unreported.retain(task => not sent.tasks.has(task)) }
+  expect completed.sorted() == @end_orders(order => order.unreported.is_empty())
+}
+
+fn World.skip(edit self, worker: Int, number: Int) {
+  edit desk = @desks[worker]
+  expected = desk.refusal(number)
+  @tracker.skip_batch(desk.worker.id, number) catch refusal {
+    expect refusal == expected
+    return
+  }
+
+  expect expected is none
+  desk.arrived.add(number)
+  desk.skipped.add(number)
+}
+
+fn World.add_worker(edit self) {
+  id = @tracker.add_worker()
+  expect @desks.all(desk => desk.worker.id != id)
+  @desks.push(Desk { worker: Worker.new(id) })
+}
+
+// The worker isn't told, and goes on finishing tasks and sending batches.
+fn World.remove_worker(edit self, worker: Int) {
+  edit desk = @desks[worker]
+  expect @tracker.remove_worker(desk.worker.id) == not desk.is_removed
+  desk.is_removed = true
+}
+
+fn World.abandon(edit self, order: u64) {
+  expect @tracker.abandon(order) == (@open.swap_remove(order) is not none)
+}
+
+fn World.tick(edit self) {
+  @now += 1
+  now = @now
+  expect @tracker.expire(at(now)).sorted() == @end_orders(order => order.deadline < now)
 }
 
 fn World.end_orders(edit self, has_ended: fn(OpenOrder) -> Bool) -> List<u64> {
   ended = @open.filter_map((id, order) => if has_ended(order) { some(id) } else { none })
-  @open.retain((id, _) => not ended.has(id))
+  @open.retain((_, order) => not has_ended(order))
   ended.sorted()
 }
 
-// Reports every task, and delivers every batch: newest first, and then again from the oldest.
+// Reports every task, and delivers every batch: newest first, and then again from the oldest. An
+// order can only be left open if one of its reports was given up on, and then it times out.
 fn World.drain(edit self) {
-  while @running.size > 0 { @finish(0, @running.size % worker_count) }
-  for worker in 0..worker_count { @flush(worker) }
+  while @running.size > 0 { @finish(@running.size - 1, @running.size % @desks.size) }
+  for worker in 0..@desks.size { @flush(worker) }
   for position in reverse 0..@sent.size { @deliver(position) }
   for position in 0..@sent.size { @deliver(position) }
+  @compare_open_orders()
+
+  var given_up = Set<Int>()
+  for sent in @sent {
+    desk = @desks[sent.worker]
+    if desk.is_removed or desk.skipped.has(sent.number) { given_up.add_all(sent.tasks) }
+  }
+
+  expect @open.all((_, order) => order.unreported.has_any(given_up))
+  expect @tracker.expire(far_off).sorted() == @end_orders(_ => true)
   expect @tracker.open_orders() == 0
 }
 
-test "the package agrees with a plain model" (id: u64, steps: List<Step>) {
-  var world = World.new(id)
+test "the package agrees with a plain model" (id: u64, room: u8, steps: List<Step>) {
+  var world = World.new(id, Int(room) % 6 + 1)
   for step in steps { world.step(step) }
   world.drain()
 }
 
+fn ordinary_step(edit rng: random.Rng) -> Step {
+  pick = u8(rng.below(256))
+  other = u8(rng.below(256))
+  match rng.below(100) {
+    0..=9 => :start(pick, other)
+    10..=21 => :spawn(pick)
+    22..=44 => :finish(pick, other)
+    45..=61 => :flush(pick)
+    62..=89 => :deliver(pick % 4)
+    90..=96 => :deliver(u16(rng.below(1 << 16)))
+    97 => :abandon(pick)
+    else => :tick
+  }
+}
+
 // Generated lists are too short to reuse slots often, or to fill a worker's window.
 test "the package agrees with a plain model over a long run" (seed: u64) {
-  var rng = random.new(seed), world = World.new(seed)
-  for _ in 0..3000 {
+  var rng = random.new(seed), world = World.new(seed, 4)
+  for _ in 0..3000 { world.step(ordinary_step(edit rng)) }
+  world.drain()
+}
+
+test "the package agrees with a plain model as workers come and go" (seed: u64) {
+  var rng = random.new(seed), world = World.new(seed, 9)
+  for _ in 0..2000 {
     pick = u8(rng.below(256))
-    other = u8(rng.below(256))
-    world.step(match rng.below(100) {
-      0..=9 => :start(pick, other)
-      10..=21 => :spawn(pick)
-      22..=44 => :finish(pick, other)
-      45..=61 => :flush(pick)
-      62..=89 => :deliver(pick % 4)
-      90..=96 => :deliver(u16(rng.below(1 << 16)))
-      97 => :abandon(pick)
-      else => :tick
+    world.step(match rng.below(400) {
+      0..=1 => :add_worker
+      2 => :remove_worker(pick)
+      3..=10 => :skip(pick, u8(rng.below(256)))
+      else => ordinary_step(edit rng)
     })
+  }
+
+  world.drain()
+}
+
+test "the package agrees with a plain model on which batch is missing" {
+  lost = each(0, 1, 63, 64, 70)
+  var world = World.new(7, 140)
+  for number in 0..lost + 70 {
+    world.start(u64(number), 0)
+    world.finish(0, 0)
+    world.flush(0)
+    if number != lost { world.deliver(number) }
+  }
+
+  expect world.desks[0].refusal(lost + 64) == :too_early(lost)
+  if each(true, false) { world.skip(0, lost) }
+  world.drain()
+}
+
+// The slots span two groups of deadlines. Each call ends up to hundreds of orders, far more than
+// the tracker prefetches, and the next round reuses their slots in a scrambled order.
+test "the package agrees with a plain model with thousands of orders" {
+  seed = each(1, 2, 3)
+  var rng = random.new(seed), world = World.new(u64(seed), 4200)
+  for _ in 0..5 {
+    for order in 0..world.order_count { world.start(u64(order), world.now + rng.below(4)) }
+    for _ in 0..1000 { world.spawn(rng.below(world.running.size)) }
+    for _ in 0..50 { world.abandon(u64(rng.below(world.order_count))) }
+
+    for _ in 0..4 {
+      worker = rng.below(2)
+      for _ in 0..world.running.size / 5 { world.finish(rng.below(world.running.size), worker) }
+      world.flush(worker)
+      world.step(:deliver(u16(rng.below(2))))
+    }
+
+    world.step(:tick)
   }
 
   world.drain()
