@@ -1,0 +1,49 @@
+import bytes
+import orderxor { Tracker, Worker }
+import sim
+import ./helpers { at, far_off, report }
+
+const word = 8
+
+fn size_of(tracker: Tracker) -> Int {
+  bytes.memory_size(tracker) else panic("a tracker holds only numbers")
+}
+
+// An order also has up to 2 bits of the bounds on the deadlines, which it shares with its
+// neighbors. The last 16 words are for a tiny tracker, since even a short list gets room for four
+// items.
+test "a tracker allocates six words for each order" {
+  capacity = each(1, 64, 65, 4097, 1_000_000)
+  allocated = sim.bytes_allocated(() => { _ = Tracker.new(capacity, 7) })
+  expect 6 * word * capacity <= allocated <= 6 * word * capacity + capacity / 4 + 16 * word
+}
+
+test "a tracker doesn't grow with its orders' tasks, or with the attempts that have ended" {
+  var tracker = Tracker.new(3, 7), worker = Worker.new(tracker.add_worker())
+  empty = size_of(tracker)
+  for round in 0..200 {
+    var parent = tracker.start(u64(3 * round), far_off)
+    _ = tracker.start(u64(3 * round + 1), far_off)
+    _ = tracker.start(u64(3 * round + 2), at(round))
+    for _ in 0..round {
+      expect tracker.apply(report(edit worker, parent.spawn())).is_empty()
+    }
+
+    expect size_of(tracker) == empty
+
+    expect tracker.apply(report(edit worker, parent)).size == 1
+    expect tracker.abandon(u64(3 * round + 1))
+    expect tracker.expire(far_off).size == 1
+  }
+
+  expect size_of(tracker) == empty
+}
+
+test "a worker doesn't grow with an order's tasks, and nor does its batch" {
+  var tracker = Tracker.new(1, 7), worker = Worker.new(tracker.add_worker())
+  var parent = tracker.start(100, far_off)
+  small = report(edit worker, parent.spawn())
+  worker.finish(parent.spawn())
+  expect sim.bytes_allocated(() => for _ in 0..10_000 { worker.finish(parent.spawn()) }) == 0
+  expect bytes.memory_size(report(edit worker, parent)) == bytes.memory_size(small)
+}
