@@ -5,16 +5,23 @@
 // each group of blocks. Clearing a deadline leaves the bounds too early, which only costs a scan
 // when they come due. That scan makes them exact again.
 
+import ./directory { Capacity }
+
 const fan_out = 64  // The slots in a block, and the blocks in a group.
-const no_deadline = MonotonicTime.distant_future()
+pub const no_deadline = MonotonicTime.distant_future()
 
 pub type Deadlines {
-  slots: List<MonotonicTime>,
+  pub readonly slots: List<MonotonicTime>,
   blocks: List<MonotonicTime>,
   groups: List<MonotonicTime>,
 }
+  claim @slots.size <= 0xffff_ffff
+  claim are_bounds(@blocks, @slots) and are_bounds(@groups, @blocks)
 
-pub fn Deadlines.new(capacity: Size) -> Deadlines {
+pub fn Deadlines.new(capacity: Capacity) -> Deadlines {
+  claim result.slots.size == capacity
+  claim every deadline in result.slots { deadline == no_deadline }
+
   Deadlines {
     slots: List.filled(capacity, no_deadline),
     blocks: List.filled(capacity.ceil_div(fan_out), no_deadline),
@@ -23,6 +30,9 @@ pub fn Deadlines.new(capacity: Size) -> Deadlines {
 }
 
 pub fn Deadlines.set(edit self, slot: u32, deadline: MonotonicTime) {
+  require slot < @slots.size
+  claim @slots == (old @slots).with_item_at(slot, deadline)
+
   block = slot / fan_out
   group = block / fan_out
   @slots[slot] = deadline
@@ -30,42 +40,72 @@ pub fn Deadlines.set(edit self, slot: u32, deadline: MonotonicTime) {
   @groups[group] = min(@groups[group], deadline)
 }
 
-pub fn Deadlines.clear(edit self, slot: u32) { @slots[slot] = no_deadline }
+pub fn Deadlines.clear(edit self, slot: u32) {
+  require slot < @slots.size
+  claim @slots == (old @slots).with_item_at(slot, no_deadline)
+
+  @slots[slot] = no_deadline
+}
 
 // Clears the deadlines that are earlier than now, and returns their slots.
 pub fn Deadlines.take_passed(edit self, now: MonotonicTime) -> List<u32> {
+  claim is_swept(old @slots, @slots, now, result, @slots.size)
+
   var passed = List<u32>()
   for group in 0..@groups.size {
-    if @groups[group] < now { @groups[group] = @sweep_group(group, now, edit passed) }
+    invariant is_swept(old @slots, @slots, now, passed, group * fan_out * fan_out)
+
+    if @groups[group] < now {
+      @sweep_group(group, now, edit passed, proof_only(old @slots))
+    }
   }
 
   passed
 }
 
-// Each sweep returns the new bound for what it swept.
+// Each sweep makes the bound exact for what it swept.
 fn Deadlines.sweep_group(
   edit self,
-  group: Int,
+  group: Size,
   now: MonotonicTime,
   edit passed: List<u32>,
-) -> MonotonicTime {
+  before: ProofOnly<List<MonotonicTime>>,
+) {
+  proved require group < @groups.size
+  proved require is_swept(before, @slots, now, passed, group * fan_out * fan_out)
+  claim is_swept(before, @slots, now, passed, (group + 1) * fan_out * fan_out)
+
   var earliest = no_deadline
   for block in group * fan_out..min((group + 1) * fan_out, @blocks.size) {
-    if @blocks[block] < now { @blocks[block] = @sweep_block(block, now, edit passed) }
+    invariant is_swept(before, @slots, now, passed, block * fan_out)
+    invariant every done in group * fan_out..block { earliest <= @blocks[done] }
+
+    if @blocks[block] < now { @sweep_block(block, now, edit passed, before) }
     earliest = min(earliest, @blocks[block])
   }
 
-  earliest
+  @groups[group] = earliest
 }
 
 fn Deadlines.sweep_block(
   edit self,
-  block: Int,
+  block: Size,
   now: MonotonicTime,
   edit passed: List<u32>,
-) -> MonotonicTime {
+  before: ProofOnly<List<MonotonicTime>>,
+) {
+  proved require block < @blocks.size
+  proved require is_swept(before, @slots, now, passed, block * fan_out)
+  claim is_swept(before, @slots, now, passed, (block + 1) * fan_out)
+  claim @blocks == (old @blocks).with_item_at(block, @blocks[block])
+
   var earliest = no_deadline
   for slot in block * fan_out..min((block + 1) * fan_out, @slots.size) {
+    invariant is_swept(before, @slots, now, passed, slot)
+    invariant are_bounds(@blocks, @slots)
+    invariant @blocks[block] <= earliest
+    invariant every done in block * fan_out..slot { earliest <= @slots[done] }
+
     if @slots[slot] < now {
       passed.push(u32(slot))
       @slots[slot] = no_deadline
@@ -74,5 +114,32 @@ fn Deadlines.sweep_block(
     earliest = min(earliest, @slots[slot])
   }
 
-  earliest
+  @blocks[block] = earliest
+}
+
+// There's a bound for each run of fan_out times, and it's no later than any of them.
+spec fn are_bounds(bounds: [MonotonicTime], times: [MonotonicTime]) -> Bool {
+  bounds.size == times.size.ceil_div(fan_out)
+    and every at, time in times { bounds[at / fan_out] <= time }
+}
+
+// The slots before `end` whose deadlines had passed are each listed once, and have been cleared.
+// No other slot is listed or has changed.
+pub spec fn is_swept(
+  before: [MonotonicTime],
+  after: [MonotonicTime],
+  now: MonotonicTime,
+  passed: [u32],
+  end: Int,
+) -> Bool {
+  after.size == before.size
+    and passed.all_distinct(slot => slot)
+    and (every slot in passed { slot < end and slot < before.size and before[slot] < now })
+    and every slot, deadline in before {
+      if slot < end and deadline < now {
+        after[slot] == no_deadline and any listed in passed { listed == slot }
+      } else {
+        after[slot] == deadline
+      }
+    }
 }
