@@ -7,6 +7,7 @@ import ./ids
 import ./task { OrderId }
 
 const end_of_chain: u32 = 0xffff_ffff
+const vacant_chain = -1  // In proofs, any other chain has its bucket's number.
 
 // Slots are numbered in 32 bits.
 pub type Capacity = Int where 1 <= it <= 0xffff_ffff
@@ -18,9 +19,37 @@ pub type Directory {
   next: List<u32>,  // Links an open slot into its bucket's chain, and a vacant one to the others.
   first_vacant: u32,
   pub readonly size: Size,
+  slots: ProofOnly<SpecMap<OrderId, u32>>,  // What the table stands for.
+  places: ProofOnly<List<Place>>,           // By slot.
 }
+  claim 1 <= @orders.size <= end_of_chain
+  claim @heads.size == @orders.size and @next.size == @orders.size and @places.size == @orders.size
+  claim @size == @slots.size() and @size == @places.count(place => place.chain != vacant_chain)
+  // Each order has a slot of its own, in its bucket's chain. The other slots are vacant.
+  claim every order: OrderId {
+    if @slots.get(order) is some(slot) {
+      slot < @orders.size and @orders[slot] == order and @places[slot].chain != vacant_chain
+    }
+  }
+  claim every slot, place in @places {
+    place.chain == vacant_chain
+      or place.chain == bucket_of(@orders[slot], @salt, @heads.size)
+        and @slots.get(@orders[slot]) is some(own)
+        and own == slot
+  }
+  // Following a chain's links visits each of its slots once, from the highest to the lowest.
+  claim @places.all_distinct(place => place)
+  claim every place in @places {
+    place.height >= 0 and vacant_chain <= place.chain < @heads.size
+  }
+  claim is_top(@places, @first_vacant, vacant_chain)
+  claim every chain, head in @heads { is_top(@places, head, chain) }
+  claim every slot, place in @places { is_just_below(@places, @next[slot], place) }
 
 pub fn Directory.new(capacity: Capacity, salt: u64) -> Directory {
+  claim result.capacity() == capacity and result.size == 0
+  claim every order: OrderId { result.slot_of(order) is none }
+
   Directory {
     salt,
     heads: List.filled(capacity, end_of_chain),
@@ -30,12 +59,26 @@ pub fn Directory.new(capacity: Capacity, salt: u64) -> Directory {
     }),
     first_vacant: 0,
     size: 0,
+    slots: proof_only(SpecMap<OrderId, u32>()),
+    places: proof_only(
+      range_list(0, capacity)
+        .map(slot => { Place { chain: vacant_chain, height: capacity - slot } })
+    ),
   }
 }
 
 pub fn Directory.find(self, order: OrderId) -> u32? {
+  claim result == @slot_of(order)
+
   var slot = @heads[@bucket(order)]
   while slot != end_of_chain {
+    invariant slot == end_of_chain or slot < @places.size and @places[slot].chain == @bucket(order)
+    invariant if @slot_of(order) is some(own) {
+      slot != end_of_chain and @places[own].height <= @places[slot].height
+    }
+
+    decreases if slot == end_of_chain { 0 } else { @places[slot].height + 1 }
+
     if @orders[slot] == order { return slot }
     slot = @next[slot]
   }
@@ -45,10 +88,30 @@ pub fn Directory.find(self, order: OrderId) -> u32? {
 
 // Adds an order that isn't there yet. Returns its slot, or none if they're all taken.
 pub fn Directory.add(edit self, order: OrderId) -> u32? {
+  proved require @slot_of(order) is none
+  claim @capacity() == old @capacity()
+  claim (result is none) == (old @size == @capacity())
+  claim if result is some(slot) {
+    slot < @capacity() and (old self).order_in(slot) is none and @size == old @size + 1
+  } else {
+    identical(self, old self)
+  }
+
+  claim every other: OrderId {
+    @slot_of(other) == if other == order { result } else { (old self).slot_of(other) }
+  }
+
+  claim every slot in 0..@capacity() {
+    @order_in(slot)
+      == if result is some(new) and new == slot { some(order) } else { (old self).order_in(slot) }
+  }
+
   slot = @first_vacant
   if slot == end_of_chain { return none }
 
   bucket = @bucket(order)
+  @slots = proof_only(@slots.with_entry(order, slot))
+  @places = proof_only(@places.with_item_at(slot, above(@places, @heads[bucket], bucket)))
   @first_vacant = @next[slot]
   @orders[slot] = order
   @next[slot] = @heads[bucket]
@@ -60,16 +123,36 @@ pub fn Directory.add(edit self, order: OrderId) -> u32? {
 // Vacates a slot that's in use, and returns the order that had it. That slot is the next to be
 // reused, while it's still in the cache.
 pub fn Directory.remove(edit self, slot: u32) -> OrderId {
+  proved require @order_in(slot) is not none
+  claim @capacity() == old @capacity() and @size == old @size - 1
+  claim (old self).order_in(slot) == result
+  claim every other: OrderId {
+    @slot_of(other) == if other == result { none } else { (old self).slot_of(other) }
+  }
+
+  claim every other in 0..@capacity() {
+    @order_in(other) == if other == slot { none } else { (old self).order_in(other) }
+  }
+
   order = @orders[slot]
   bucket = @bucket(order)
   if @heads[bucket] == slot {
     @heads[bucket] = @next[slot]
   } else {
     var before = @heads[bucket]
-    while @next[before] != slot { before = @next[before] }
+    while @next[before] != slot {
+      invariant before < @places.size and @places[before].chain == bucket
+      invariant @places[before].height > @places[slot].height
+      decreases @places[before].height
+
+      before = @next[before]
+    }
+
     @next[before] = @next[slot]
   }
 
+  @slots = proof_only(@slots.without(order))
+  @places = proof_only(@places.with_item_at(slot, above(@places, @first_vacant, vacant_chain)))
   @next[slot] = @first_vacant
   @first_vacant = slot
   @size -= 1
@@ -82,8 +165,56 @@ pub fn Directory.prefetch_slot(self, slot: u32) {
   @next.prefetch(slot)
 }
 
-pub fn Directory.prefetch_bucket(self, slot: u32) { @heads.prefetch(@bucket(@orders[slot])) }
+pub fn Directory.prefetch_bucket(self, slot: u32) {
+  proved require slot < @capacity()
 
-fn Directory.bucket(self, order: OrderId) -> Int {
-  Int(ids.mix(order ^ @salt).mul_high(u64(@heads.size)))
+  @heads.prefetch(@bucket(@orders[slot]))
+}
+
+fn Directory.bucket(self, order: OrderId) -> Size { bucket_of(order, @salt, @heads.size) }
+
+fn bucket_of(order: OrderId, salt: u64, buckets: Size) -> Size {
+  claim if buckets > 0 { result < buckets }
+
+  Int(ids.mix(order ^ salt).mul_high(u64(buckets)))
+}
+
+pub spec fn Directory.capacity(self) -> Int { @orders.size }
+
+pub spec fn Directory.slot_of(self, order: OrderId) -> u32? { @slots.get(order) }
+
+pub spec fn Directory.order_in(self, slot: Int) -> OrderId? {
+  if 0 <= slot < @places.size and @places[slot].chain != vacant_chain {
+    @orders[slot]
+  } else {
+    none
+  }
+}
+
+// Which chain a slot is in, and where. A slot that's nearer the chain's head is higher.
+spec data Place { chain: Int, height: Int }
+
+// The link leads to the chain's highest slot, or nowhere if the chain is empty.
+spec fn is_top(places: [Place], link: u32, chain: Int) -> Bool {
+  (link == end_of_chain or link < places.size and places[link].chain == chain)
+    and every place in places {
+      if place.chain == chain { link != end_of_chain and place.height <= places[link].height }
+    }
+}
+
+// The link leads to the highest slot below `from` in its chain, or nowhere if there's none.
+spec fn is_just_below(places: [Place], link: u32, from: Place) -> Bool {
+  (link == end_of_chain or link < places.size and is_below(places[link], from))
+    and every place in places {
+      if is_below(place, from) { link != end_of_chain and place.height <= places[link].height }
+    }
+}
+
+spec fn is_below(place: Place, other: Place) -> Bool {
+  place.chain == other.chain and place.height < other.height
+}
+
+// The place for a new head of a chain.
+spec fn above(places: [Place], head: u32, chain: Int) -> Place {
+  Place { chain, height: if head < places.size { places[head].height + 1 } else { 0 } }
 }

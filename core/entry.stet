@@ -23,6 +23,8 @@ pub fn Entry.absorb(edit self, update: Update) -> Bool {
     @serial == old @serial and @tally == (old @tally).merged(update.tally)
   }
 
+  claim if result { self == vacant }
+
   // No later update, whatever it holds, can complete this attempt again.
   claim if result {
     every later: Update { later.attempt.serial != @serial }

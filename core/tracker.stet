@@ -1,26 +1,28 @@
 // Follows the open orders, and says when each one ends.
 
-import ./deadlines { Deadlines }
-import ./directory { Capacity, Directory }
+import ./directory { Capacity }
 import ./entry { Entry }
+import ./slots { Slots, lookahead }
 import ./tally
 import ./task { Attempt, OrderId, Serial, Task, TrackerId, Update }
 import ./window { Sequence, Window }
 import ./worker { Batch, WorkerId }
 
-// With a million orders, most of the time goes to cache misses. So a loop asks for memory this many
-// items before it needs it.
-const lookahead = 16
-
 pub unique type Tracker {
   id: TrackerId,
-  directory: Directory,
-  entries: List<Entry>,  // By slot.
-  deadlines: Deadlines,
+  slots: Slots,
   next_serial: Serial,
   windows: Map<Int, Window>,  // By worker number.
   next_worker: Int,
 }
+  // Each slot is vacant in all three tables, or else holds an attempt that isn't complete yet.
+  claim @slots.has_size(@slots.entries.size)
+  claim every slot, held in @slots.entries {
+    @slots.is_vacant(slot)
+      or @slots.directory.order_in(slot) is not none
+        and 0 < held.serial < @next_serial
+        and not held.tally.is_settled()
+  }
   // Together with start's claim, this means that no two attempts have the same serial number.
   claim every pub method { @next_serial >= old @next_serial }
   claim every pub method except [add_worker, remove_worker] {
@@ -61,20 +63,12 @@ pub BatchRefusal is Shown {
 // Choose the id at random. It keeps out tasks and batches that are left over from an earlier
 // tracker, and it seeds the task ids.
 pub fn Tracker.new(capacity: Capacity, id: TrackerId) -> Tracker {
-  Tracker {
-    id,
-    directory: Directory.new(capacity, id),
-    entries: List.filled(capacity, entry.vacant),
-    deadlines: Deadlines.new(capacity),
-    next_serial: 1,
-    windows: Map(),
-    next_worker: 0,
-  }
+  Tracker { id, slots: Slots.new(capacity, id), next_serial: 1, windows: Map(), next_worker: 0 }
 }
 
-pub fn Tracker.open_orders(self) -> Size { @directory.size }
+pub fn Tracker.open_orders(self) -> Size { @slots.directory.size }
 
-pub fn Tracker.is_open(self, order: OrderId) -> Bool { @directory.find(order) is not none }
+pub fn Tracker.is_open(self, order: OrderId) -> Bool { @slots.directory.find(order) is not none }
 
 // Opens a new attempt at an order, and returns its first task. The deadline is the last moment at
 // which it's still on time.
@@ -85,11 +79,11 @@ pub fn Tracker.start(edit self, order: OrderId, deadline: MonotonicTime) -> Task
   claim never allocates
 
   if @is_open(order) { fail :already_open }
-  slot = @directory.add(order) else fail :full
+  slot = @slots.directory.add(order) else fail :full
 
   first = task.root(@id, order, Attempt { serial: @next_serial, slot })
-  @entries[slot] = Entry { serial: @next_serial, tally: tally.created(first.id) }
-  @deadlines.set(slot, deadline)
+  @slots.entries[slot] = Entry { serial: @next_serial, tally: tally.created(first.id) }
+  @slots.deadlines.set(slot, deadline)
   @next_serial += 1
   first
 }
@@ -97,14 +91,14 @@ pub fn Tracker.start(edit self, order: OrderId, deadline: MonotonicTime) -> Task
 // Ends the attempts whose deadlines are earlier than now, and returns their orders, in no
 // particular order. To retry one, start it again.
 pub fn Tracker.expire(edit self, now: MonotonicTime) -> List<OrderId> {
-  @release_all(@deadlines.take_passed(now))
+  @slots.release_all(@slots.deadlines.take_passed(now))
 }
 
 // Ends an order's attempt, whose reports are ignored from then on. Returns false if it wasn't open,
 // as when it has just completed. So to retry an order, start it again only if this returns true.
 pub fn Tracker.abandon(edit self, order: OrderId) -> Bool {
-  slot = @directory.find(order) else return false
-  _ = @release(slot)
+  slot = @slots.directory.find(order) else return false
+  _ = @slots.release(slot)
   true
 }
 
@@ -139,64 +133,51 @@ pub fn Tracker.apply(edit self, batch: Batch) -> List<OrderId> fails BatchRefusa
   }
 
   // An attempt's entry is only changed by reports that have its own serial number.
-  claim @entries.size == old @entries.size
-  claim every slot, before in old @entries {
-    @entries[slot] == before or has_update_for(batch.updates, before.serial)
+  claim @slots.entries.size == old @slots.entries.size
+  claim every slot, before in old @slots.entries {
+    @slots.entries[slot] == before or has_update_for(batch.updates, before.serial)
   }
 
   @admit(batch.worker, batch.sequence)
 
   var completed = List<u32>()
   for position, update in batch.updates {
-    invariant every slot in completed { slot < @entries.size and @entries[slot] == entry.vacant }
-    invariant every slot, before in old @entries {
-      @entries[slot] == before or has_update_for(batch.updates, before.serial)
+    invariant completed.all_distinct(slot => slot)
+    invariant every slot in completed {
+      @slots.directory.order_in(slot) is not none and @slots.entries.get(slot) == entry.vacant
+    }
+
+    invariant every slot, held in @slots.entries {
+      (any done in completed { done == slot })
+        or held == (old @slots.entries)[slot]
+        or held.serial == (old @slots.entries)[slot].serial
+          and held.serial > 0
+          and not held.tally.is_settled()
+    }
+
+    invariant every slot, before in old @slots.entries {
+      @slots.entries[slot] == before or has_update_for(batch.updates, before.serial)
     }
 
     if batch.updates.get(position + lookahead) is some(later) {
-      @entries.prefetch(later.attempt.slot)
+      @slots.entries.prefetch(later.attempt.slot)
     }
 
     // A batch may have come from bytes, and so may name a slot that no attempt ever had.
     slot = update.attempt.slot
-    if slot < @entries.size and @entries[slot].absorb(update) {
-      @directory.prefetch_slot(slot)
+    if slot < @slots.entries.size and @slots.entries[slot].absorb(update) {
+      @slots.directory.prefetch_slot(slot)
       completed.push(slot)
     }
   }
 
-  @release_all(completed)
+  @slots.release_all(completed)
 }
 
 // Gives up on a batch that's lost for good, so that its worker's later ones aren't held up. The
 // attempts that it reported on can't complete now. If it does turn up, it's refused as a repeat.
 pub fn Tracker.skip_batch(edit self, worker: WorkerId, sequence: Sequence) fails BatchRefusal {
   @admit(worker, sequence)
-}
-
-fn Tracker.release_all(edit self, slots: [u32]) -> List<OrderId> {
-  claim @entries.size == old @entries.size
-  claim every slot, before in old @entries {
-    @entries[slot] == before
-      or @entries[slot] == entry.vacant and any released in slots { released == slot }
-  }
-
-  var orders = List<OrderId>()
-  orders.reserve(slots.size)
-  for slot in slots.first_items(lookahead) { @directory.prefetch_bucket(slot) }
-  for position, slot in slots {
-    if slots.get(position + lookahead) is some(later) { @directory.prefetch_bucket(later) }
-    orders.push(@release(slot))
-  }
-
-  orders
-}
-
-// Every attempt ends here, whatever the reason.
-fn Tracker.release(edit self, slot: u32) -> OrderId {
-  @entries[slot] = entry.vacant
-  @deadlines.clear(slot)
-  @directory.remove(slot)
 }
 
 fn Tracker.admit(edit self, worker: WorkerId, sequence: Sequence) fails BatchRefusal {

@@ -1,0 +1,82 @@
+// The three tables that the tracker keeps by slot, and the one way to empty a slot in all of them.
+//
+// They're out of step partway through a call of the tracker's, so the claim that they agree is on
+// Tracker and not here.
+
+import ./deadlines { Deadlines, no_deadline }
+import ./directory { Capacity, Directory }
+import ./entry { Entry }
+import ./task { OrderId }
+
+// With a million orders, most of the time goes to cache misses. So a loop asks for memory this many
+// items before it needs it.
+pub const lookahead = 16
+
+pub data Slots { directory: Directory, entries: List<Entry>, deadlines: Deadlines }
+
+pub fn Slots.new(capacity: Capacity, salt: u64) -> Slots {
+  claim result.has_size(capacity) and result.directory.size == 0
+  claim every slot in 0..capacity { result.is_vacant(slot) }
+
+  Slots {
+    directory: Directory.new(capacity, salt),
+    entries: List.filled(capacity, entry.vacant),
+    deadlines: Deadlines.new(capacity),
+  }
+}
+
+// Returns the orders that had these slots.
+pub fn Slots.release_all(edit self, slots: [u32]) -> List<OrderId> {
+  proved require @has_size(@entries.size) and slots.all_distinct(slot => slot)
+  proved require every slot in slots { @directory.order_in(slot) is not none }
+  claim @has_released(old self, slots, result)
+
+  var orders = List<OrderId>()
+  orders.reserve(slots.size)
+  for slot in slots.first_items(lookahead) { @directory.prefetch_bucket(slot) }
+  for position, slot in slots {
+    invariant @has_released(old self, slots[..position], orders)
+
+    if slots.get(position + lookahead) is some(later) { @directory.prefetch_bucket(later) }
+    orders.push(@release(slot))
+  }
+
+  orders
+}
+
+// Every attempt ends here, whatever the reason.
+pub fn Slots.release(edit self, slot: u32) -> OrderId {
+  proved require @has_size(@entries.size) and @directory.order_in(slot) is not none
+  claim @has_released(old self, [slot], [result])
+
+  @entries[slot] = entry.vacant
+  @deadlines.clear(slot)
+  @directory.remove(slot)
+}
+
+pub spec fn Slots.has_size(self, capacity: Int) -> Bool {
+  @directory.capacity() == capacity
+    and @entries.size == capacity
+    and @deadlines.slots.size == capacity
+}
+
+pub spec fn Slots.is_vacant(self, slot: Int) -> Bool {
+  @directory.order_in(slot) is none
+    and @entries.get(slot) == entry.vacant
+    and @deadlines.slots.get(slot) == no_deadline
+}
+
+// These slots had these orders, and are now vacant. The other slots are as they were.
+pub spec fn Slots.has_released(self, before: Slots, slots: [u32], orders: [OrderId]) -> Bool {
+  @has_size(before.entries.size)
+    and @directory.size == before.directory.size - slots.size
+    and orders.size == slots.size
+    and (every at, slot in slots { before.directory.order_in(slot) == orders[at] })
+    and (every slot in slots { @is_vacant(slot) })
+    and every slot in 0..@entries.size {
+      (any released in slots { released == slot })
+        or @directory.order_in(slot) == before.directory.order_in(slot)
+          and @entries[slot] == before.entries[slot]
+          and @deadlines.slots.get(slot) == before.deadlines.slots.get(slot)
+    }
+}
