@@ -7,7 +7,7 @@ import ./tally { Tally }
 // is vacant.
 pub data Entry { serial: u64, tally: Tally }
 
-pub const vacant = Entry { serial: 0, tally: Tally { checksum: 0, balance: 0 } }
+pub const vacant = Entry { serial: 0, tally: tally.zero }
 
 // Returns true if the update completes the attempt, and then the entry is vacant.
 pub fn Entry.absorb(edit self, update: Update) -> Bool {

@@ -8,6 +8,8 @@ pub data Tally {
   balance: Int,   // Tasks created minus tasks finished. It's negative if a child's report is early.
 }
 
+pub const zero = Tally { checksum: 0, balance: 0 }
+
 pub fn created(id: u64) -> Tally { Tally { checksum: id, balance: 1 } }
 
 pub fn finished(id: u64) -> Tally { Tally { checksum: id, balance: -1 } }

@@ -30,7 +30,7 @@ pub unique type Task {
   pub readonly id: u64,
   internal readonly tracker: TrackerId,
   internal readonly attempt: Attempt,
-  internal readonly children: Tally = Tally { checksum: 0, balance: 0 },
+  internal readonly children: Tally = tally.zero,
 }
 
 // The first task of an attempt. Its id, and so its children's, differ from any earlier attempt's.

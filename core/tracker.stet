@@ -3,7 +3,7 @@
 import ./directory { Capacity }
 import ./entry { Entry }
 import ./slots { Slots, lookahead }
-import ./tally
+import ./tally { Tally }
 import ./task { Attempt, OrderId, Serial, Task, TrackerId, Update }
 import ./window { Sequence, Window }
 import ./worker { Batch, WorkerId }
@@ -25,6 +25,8 @@ pub unique type Tracker {
   }
   // Together with start's claim, this means that no two attempts have the same serial number.
   claim every pub method { @next_serial >= old @next_serial }
+  // The tracker never grows.
+  claim every pub method { @capacity() == old @capacity() and @id == old @id }
   claim every pub method except [add_worker, remove_worker] {
     every worker: WorkerId {
       every sequence: Sequence {
@@ -63,19 +65,43 @@ pub BatchRefusal is Shown {
 // Choose the id at random. It keeps out tasks and batches that are left over from an earlier
 // tracker, and it seeds the task ids.
 pub fn Tracker.new(capacity: Capacity, id: TrackerId) -> Tracker {
+  claim result.capacity() == capacity and result.open_orders() == 0
+  claim every order: OrderId { result.attempt_at(order) is none }
+
   Tracker { id, slots: Slots.new(capacity, id), next_serial: 1, windows: Map(), next_worker: 0 }
 }
 
 pub fn Tracker.open_orders(self) -> Size { @slots.directory.size }
 
-pub fn Tracker.is_open(self, order: OrderId) -> Bool { @slots.directory.find(order) is not none }
+pub fn Tracker.is_open(self, order: OrderId) -> Bool {
+  claim result == (@attempt_at(order) is not none)
+
+  @slots.directory.find(order) is not none
+}
 
 // Opens a new attempt at an order, and returns its first task. The deadline is the last moment at
 // which it's still on time.
 pub fn Tracker.start(edit self, order: OrderId, deadline: MonotonicTime) -> Task
     fails StartRefusal {
+  claim (fails :already_open) == ((old self).attempt_at(order) is not none)
+  claim (fails :full)
+    == ((old self).attempt_at(order) is none and old @open_orders() == @capacity())
   claim if fails { identical(self, old self) }
   claim if succeeds { old @next_serial <= result.attempt.serial < @next_serial }
+  claim if succeeds {
+    result.order == order and result.tracker == @id and result.children == tally.zero
+  }
+
+  claim if succeeds {
+    @attempt_at(order)
+        == OpenAttempt { attempt: result.attempt, tally: tally.created(result.id), deadline }
+      and @open_orders() == old @open_orders() + 1
+  }
+
+  claim every other: OrderId {
+    other == order or @attempt_at(other) == (old self).attempt_at(other)
+  }
+
   claim never allocates
 
   if @is_open(order) { fail :already_open }
@@ -91,12 +117,29 @@ pub fn Tracker.start(edit self, order: OrderId, deadline: MonotonicTime) -> Task
 // Ends the attempts whose deadlines are earlier than now, and returns their orders, in no
 // particular order. To retry one, start it again.
 pub fn Tracker.expire(edit self, now: MonotonicTime) -> List<OrderId> {
+  claim @has_ended(old self, result)
+  claim every order: OrderId {
+    result.has(order) == ((old self).attempt_at(order) is some(open) and open.deadline < now)
+  }
+
+  claim every order: OrderId {
+    result.has(order) or @attempt_at(order) == (old self).attempt_at(order)
+  }
+
   @slots.release_all(@slots.deadlines.take_passed(now))
 }
 
 // Ends an order's attempt, whose reports are ignored from then on. Returns false if it wasn't open,
 // as when it has just completed. So to retry an order, start it again only if this returns true.
 pub fn Tracker.abandon(edit self, order: OrderId) -> Bool {
+  claim result == ((old self).attempt_at(order) is not none)
+  claim if result { @has_ended(old self, [order]) } else { identical(self, old self) }
+  claim every other: OrderId {
+    other == order or @attempt_at(other) == (old self).attempt_at(other)
+  }
+
+  claim never allocates
+
   slot = @slots.directory.find(order) else return false
   _ = @slots.release(slot)
   true
@@ -188,6 +231,30 @@ fn Tracker.admit(edit self, worker: WorkerId, sequence: Sequence) fails BatchRef
     :repeated => fail :repeated
     :too_early => fail :too_early(seen.oldest_missing)
   }
+}
+
+// All that the tracker knows of an order that's open.
+internal data OpenAttempt { attempt: Attempt, tally: Tally, deadline: MonotonicTime }
+
+internal spec fn Tracker.attempt_at(self, order: OrderId) -> OpenAttempt? {
+  slot = try @slots.directory.slot_of(order)
+  held = @slots.entries[slot]
+  OpenAttempt {
+    attempt: Attempt { serial: held.serial, slot },
+    tally: held.tally,
+    deadline: @slots.deadlines.slots[slot],
+  }
+}
+
+spec fn Tracker.capacity(self) -> Int { @slots.entries.size }
+
+// Each of these orders is listed once, was open before, and isn't now.
+spec fn Tracker.has_ended(self, before: Tracker, orders: [OrderId]) -> Bool {
+  orders.all_distinct(order => order)
+    and @open_orders() == before.open_orders() - orders.size
+    and every order in orders {
+      before.attempt_at(order) is not none and @attempt_at(order) is none
+    }
 }
 
 spec fn Tracker.has_seen(self, worker: WorkerId, sequence: Sequence) -> Bool {
