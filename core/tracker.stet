@@ -27,12 +27,27 @@ pub unique type Tracker {
   claim every pub method { @next_serial >= old @next_serial }
   // The tracker never grows.
   claim every pub method { @capacity() == old @capacity() and @id == old @id }
-  claim every pub method except [add_worker, remove_worker] {
+  claim every pub method except [start, expire, abandon, apply] {
+    identical(@slots, old @slots) and @next_serial == old @next_serial
+  }
+  // A batch stays seen until its own worker is removed, and a worker that's removed never returns.
+  claim every number, _ in @windows { number < @next_worker }
+  claim every pub method except [remove_worker] {
     every worker: WorkerId {
       every sequence: Sequence {
         if (old self).has_seen(worker, sequence) { @has_seen(worker, sequence) }
       }
     }
+  }
+  claim every pub method {
+    every worker: WorkerId {
+      if (old self).has_issued(worker) {
+        @has_issued(worker) and ((old self).knows(worker) or not @knows(worker))
+      }
+    }
+  }
+  claim every pub method except [apply, skip_batch, add_worker, remove_worker] {
+    identical(@windows, old @windows)
   }
 
 pub type StartRefusal = already_open | full
@@ -67,6 +82,7 @@ pub BatchRefusal is Shown {
 pub fn Tracker.new(capacity: Capacity, id: TrackerId) -> Tracker {
   claim result.capacity() == capacity and result.open_orders() == 0
   claim every order: OrderId { result.attempt_at(order) is none }
+  claim every worker: WorkerId { not result.knows(worker) }
 
   Tracker { id, slots: Slots.new(capacity, id), next_serial: 1, windows: Map(), next_worker: 0 }
 }
@@ -147,6 +163,12 @@ pub fn Tracker.abandon(edit self, order: OrderId) -> Bool {
 
 // Returns the id for a new Worker. A worker that restarts needs a new one.
 pub fn Tracker.add_worker(edit self) -> WorkerId {
+  claim not (old self).has_issued(result) and @has_issued(result) and @knows(result)
+  claim every sequence: Sequence { not @has_seen(result, sequence) }
+  claim every other: WorkerId {
+    other == result or @window_of(other) == (old self).window_of(other)
+  }
+
   worker = WorkerId.new(@id, @next_worker)
   @windows[worker.number] = Window.new()
   @next_worker += 1
@@ -156,6 +178,11 @@ pub fn Tracker.add_worker(edit self) -> WorkerId {
 // Forgets a worker, and refuses any of its batches that arrive later. Returns false if the worker
 // was unknown.
 pub fn Tracker.remove_worker(edit self, worker: WorkerId) -> Bool {
+  claim result == (old self).knows(worker) and not @knows(worker)
+  claim every other: WorkerId {
+    other == worker or @window_of(other) == (old self).window_of(other)
+  }
+
   worker.tracker == @id and @windows.swap_remove(worker.number) is not none
 }
 
@@ -163,17 +190,13 @@ pub fn Tracker.remove_worker(edit self, worker: WorkerId) -> Bool {
 // have ended are ignored. A batch that's refused changes nothing.
 pub fn Tracker.apply(edit self, batch: Batch) -> List<OrderId> fails BatchRefusal {
   // Each batch counts once, and counting it makes no other batch look like a repeat.
-  claim if fails { identical(self, old self) }
-  claim succeeds == (old self).awaits(batch.worker, batch.sequence)
-  claim if succeeds { @has_seen(batch.worker, batch.sequence) }
-  claim if (old self).has_seen(batch.worker, batch.sequence) { fails }
-  claim every worker: WorkerId {
-    every sequence: Sequence {
-      @has_seen(worker, sequence)
-        == ((old self).has_seen(worker, sequence)
-          or succeeds and worker == batch.worker and sequence == batch.sequence)
-    }
+  claim if fails refusal {
+    identical(self, old self) and @explains(refusal, batch.worker, batch.sequence)
   }
+
+  claim succeeds == (old self).awaits(batch.worker, batch.sequence)
+  claim if succeeds { @has_admitted(old self, batch.worker, batch.sequence) }
+  claim if (old self).has_seen(batch.worker, batch.sequence) { fails }
 
   // An attempt's entry is only changed by reports that have its own serial number.
   claim @slots.entries.size == old @slots.entries.size
@@ -220,6 +243,13 @@ pub fn Tracker.apply(edit self, batch: Batch) -> List<OrderId> fails BatchRefusa
 // Gives up on a batch that's lost for good, so that its worker's later ones aren't held up. The
 // attempts that it reported on can't complete now. If it does turn up, it's refused as a repeat.
 pub fn Tracker.skip_batch(edit self, worker: WorkerId, sequence: Sequence) fails BatchRefusal {
+  claim succeeds == (old self).awaits(worker, sequence)
+  claim if fails refusal {
+    identical(self, old self) and @explains(refusal, worker, sequence)
+  } else {
+    @has_admitted(old self, worker, sequence)
+  }
+
   @admit(worker, sequence)
 }
 
@@ -257,16 +287,54 @@ spec fn Tracker.has_ended(self, before: Tracker, orders: [OrderId]) -> Bool {
     }
 }
 
-spec fn Tracker.has_seen(self, worker: WorkerId, sequence: Sequence) -> Bool {
-  worker.tracker == @id and @windows.get(worker.number) is some(seen) and seen.has(sequence)
+spec fn Tracker.window_of(self, worker: WorkerId) -> Window? {
+  if worker.tracker == @id { @windows.get(worker.number) } else { none }
+}
+
+internal spec fn Tracker.has_issued(self, worker: WorkerId) -> Bool {
+  worker.tracker == @id and worker.number < @next_worker
+}
+
+// Whether a worker has been added, and hasn't been removed.
+internal spec fn Tracker.knows(self, worker: WorkerId) -> Bool { @window_of(worker) is not none }
+
+internal spec fn Tracker.has_seen(self, worker: WorkerId, sequence: Sequence) -> Bool {
+  @window_of(worker) is some(seen) and seen.has(sequence)
 }
 
 // Whether a batch is new, is from a known worker, and is within that worker's window.
 spec fn Tracker.awaits(self, worker: WorkerId, sequence: Sequence) -> Bool {
-  worker.tracker == @id
-    and @windows.get(worker.number) is some(seen)
+  @window_of(worker) is some(seen)
     and not seen.has(sequence)
     and sequence - seen.oldest_missing < 64
+}
+
+// Whether this is the right reason to refuse a batch.
+spec fn Tracker.explains(
+  self,
+  refusal: BatchRefusal,
+  worker: WorkerId,
+  sequence: Sequence,
+) -> Bool {
+  match refusal {
+    :unknown_worker => not @knows(worker)
+    :repeated => @has_seen(worker, sequence)
+    :too_early(missing) => @knows(worker)
+      and sequence >= missing + 64
+      and not @has_seen(worker, sequence)
+      and not @has_seen(worker, missing)
+      and every earlier in 0..missing { @has_seen(worker, earlier) }
+  }
+}
+
+// This one batch has been marked as seen, and no other.
+spec fn Tracker.has_admitted(self, before: Tracker, sender: WorkerId, number: Sequence) -> Bool {
+  every worker: WorkerId {
+    @knows(worker) == before.knows(worker) and every sequence: Sequence {
+      @has_seen(worker, sequence)
+        == (before.has_seen(worker, sequence) or worker == sender and sequence == number)
+    }
+  }
 }
 
 spec fn has_update_for(updates: [Update], serial: u64) -> Bool {
