@@ -20,6 +20,18 @@ pub data Attempt { serial: Serial, slot: u32 }
 // What one or more finished tasks add to their attempt's tally.
 pub data Update { attempt: Attempt, tally: Tally }
 
+// What a list of updates adds to one attempt's tally.
+pub spec fn total_for(updates: [Update], attempt: Attempt) -> Tally {
+  claim if every update in updates { update.attempt != attempt } { result == tally.zero }
+
+  last = updates.last() else return tally.zero
+  total_for(updates[..updates.size - 1], attempt).merged(last.share_of(attempt))
+}
+
+pub spec fn Update.share_of(self, attempt: Attempt) -> Tally {
+  if @attempt == attempt { @tally } else { tally.zero }
+}
+
 // A piece of an order's work that hasn't been reported yet.
 //
 // A task's children are reported together with its own end, and never apart from it. Otherwise the

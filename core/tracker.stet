@@ -1,10 +1,10 @@
 // Follows the open orders, and says when each one ends.
 
 import ./directory { Capacity }
-import ./entry { Entry }
+import ./entry { Entry, settles }
 import ./slots { Slots, lookahead }
 import ./tally { Tally }
-import ./task { Attempt, OrderId, Serial, Task, TrackerId, Update }
+import ./task { Attempt, OrderId, Serial, Task, TrackerId, Update, total_for }
 import ./window { Sequence, Window }
 import ./worker { Batch, WorkerId }
 
@@ -198,6 +198,19 @@ pub fn Tracker.apply(edit self, batch: Batch) -> List<OrderId> fails BatchRefusa
   claim if succeeds { @has_admitted(old self, batch.worker, batch.sequence) }
   claim if (old self).has_seen(batch.worker, batch.sequence) { fails }
 
+  // Every update counts toward its own attempt, and the orders that they settle are returned.
+  claim if succeeds { @has_ended(old self, result) }
+  claim if succeeds {
+    every order: OrderId {
+      if (old self).attempt_at(order) is some(open) {
+        result.has(order) == settles(open.tally, batch.updates, open.attempt)
+          and (result.has(order) or @attempt_at(order) == open.after(batch.updates))
+      } else {
+        @attempt_at(order) is none
+      }
+    }
+  }
+
   // An attempt's entry is only changed by reports that have its own serial number.
   claim @slots.entries.size == old @slots.entries.size
   claim every slot, before in old @slots.entries {
@@ -208,21 +221,21 @@ pub fn Tracker.apply(edit self, batch: Batch) -> List<OrderId> fails BatchRefusa
 
   var completed = List<u32>()
   for position, update in batch.updates {
+    invariant every slot, before in old @slots.entries {
+      @slots.entries[slot] == before.after(u32(slot), batch.updates[..position])
+    }
+
+    invariant every slot, before in old @slots.entries {
+      @slots.entries[slot] == before or has_update_for(batch.updates, before.serial)
+    }
+
     invariant completed.all_distinct(slot => slot)
     invariant every slot in completed {
       @slots.directory.order_in(slot) is not none and @slots.entries.get(slot) == entry.vacant
     }
 
-    invariant every slot, held in @slots.entries {
-      (any done in completed { done == slot })
-        or held == (old @slots.entries)[slot]
-        or held.serial == (old @slots.entries)[slot].serial
-          and held.serial > 0
-          and not held.tally.is_settled()
-    }
-
     invariant every slot, before in old @slots.entries {
-      @slots.entries[slot] == before or has_update_for(batch.updates, before.serial)
+      before.serial == @slots.entries[slot].serial or completed.has(u32(slot))
     }
 
     if batch.updates.get(position + lookahead) is some(later) {
@@ -235,6 +248,12 @@ pub fn Tracker.apply(edit self, batch: Batch) -> List<OrderId> fails BatchRefusa
       @slots.directory.prefetch_slot(slot)
       completed.push(slot)
     }
+  }
+
+  prove every slot, before in old @slots.entries {
+    @slots.entries[slot] == before.outcome(u32(slot), batch.updates)
+  } by {
+    entry.absorbing_adds_up(before, u32(slot), batch.updates)
   }
 
   @slots.release_all(completed)
@@ -274,6 +293,10 @@ internal spec fn Tracker.attempt_at(self, order: OrderId) -> OpenAttempt? {
     tally: held.tally,
     deadline: @slots.deadlines.slots[slot],
   }
+}
+
+internal spec fn OpenAttempt.after(self, updates: [Update]) -> OpenAttempt {
+  OpenAttempt { ..self, tally: @tally.merged(total_for(updates, @attempt)) }
 }
 
 spec fn Tracker.capacity(self) -> Int { @slots.entries.size }
