@@ -28,6 +28,23 @@ pub spec fn total_for(updates: [Update], attempt: Attempt) -> Tally {
   total_for(updates[..updates.size - 1], attempt).merged(last.share_of(attempt))
 }
 
+// Merging a report into an earlier update has the same effect as listing it after the others.
+pub proof fn merging_keeps_the_total(updates: [Update], at: Int, report: Update, attempt: Attempt) {
+  require 0 <= at < updates.size and updates[at].attempt == report.attempt
+
+  spec merged = Update { attempt: report.attempt, tally: updates[at].tally.merged(report.tally) }
+  claim total_for(updates.with_item_at(at, merged), attempt)
+    == total_for(updates, attempt).merged(report.share_of(attempt))
+
+  earlier = updates[..updates.size - 1]
+  if at < earlier.size {
+    merging_keeps_the_total(earlier, at, report, attempt)
+    prove updates.with_item_at(at, merged)[..earlier.size] == earlier.with_item_at(at, merged)
+  } else {
+    prove updates.with_item_at(at, merged)[..earlier.size] == earlier
+  }
+}
+
 pub spec fn Update.share_of(self, attempt: Attempt) -> Tally {
   if @attempt == attempt { @tally } else { tally.zero }
 }
@@ -53,6 +70,7 @@ internal fn root(tracker: TrackerId, order: OrderId, attempt: Attempt) -> Task {
 // Creates another task for the same order. It may be handed on, and even finish, before this one.
 pub fn Task.spawn(edit self) -> Task {
   claim result.order == @order and result.tracker == @tracker and result.attempt == @attempt
+  claim @attempt == old @attempt and @id == old @id and result.children == tally.zero
   claim @children == (old @children).merged(tally.created(result.id))
 
   id = ids.child_id(@id, u64.wrap(@children.balance +% 1))
@@ -61,6 +79,13 @@ pub fn Task.spawn(edit self) -> Task {
 }
 
 internal fn Task.report(take self) -> Update {
+  claim result == (old self).owed()
+
+  Update { attempt: @attempt, tally: @children.merged(tally.finished(@id)) }
+}
+
+// The report that a task would leave if it finished now.
+internal spec fn Task.owed(self) -> Update {
   Update { attempt: @attempt, tally: @children.merged(tally.finished(@id)) }
 }
 
