@@ -100,6 +100,8 @@ data SentTask is Bytes {
 
 // Gives the task up, to go on a queue or to another process.
 pub fn Task.into_bytes(take self) -> List<u8> {
+  claim Task.from_bytes(result) is some(received) and identical(received, old self)
+
   Task { order, id, tracker, attempt, children } = take self
   bytes.encode(SentTask { order, id, tracker, attempt, children })
 }

@@ -16,7 +16,11 @@ internal fn WorkerId.new(tracker: TrackerId, number: Int) -> WorkerId {
   WorkerId { tracker, number }
 }
 
-pub fn WorkerId.to_bytes(self) -> List<u8> { bytes.encode(self) }
+pub fn WorkerId.to_bytes(self) -> List<u8> {
+  claim WorkerId.from_bytes(result) == self
+
+  bytes.encode(self)
+}
 
 // Returns none if the bytes aren't a worker's id.
 pub fn WorkerId.from_bytes(input: [u8]) -> WorkerId? { bytes.try_decode<WorkerId>(input) }
@@ -30,7 +34,11 @@ pub type Batch {
 
 Batch is Bytes
 
-pub fn Batch.to_bytes(self) -> List<u8> { bytes.encode(self) }
+pub fn Batch.to_bytes(self) -> List<u8> {
+  claim Batch.from_bytes(result) == self
+
+  bytes.encode(self)
+}
 
 // Returns none if the bytes aren't a batch.
 pub fn Batch.from_bytes(input: [u8]) -> Batch? { bytes.try_decode<Batch>(input) }
