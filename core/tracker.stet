@@ -9,7 +9,7 @@ import ./window { Sequence, Window }
 import ./worker { Batch, WorkerId }
 
 pub unique type Tracker {
-  id: TrackerId,
+  internal readonly id: TrackerId,
   slots: Slots,
   next_serial: Serial,
   windows: Map<Int, Window>,  // By worker number.
@@ -80,7 +80,7 @@ pub BatchRefusal is Shown {
 // Choose the id at random. It keeps out tasks and batches that are left over from an earlier
 // tracker, and it seeds the task ids.
 pub fn Tracker.new(capacity: Capacity, id: TrackerId) -> Tracker {
-  claim result.capacity() == capacity and result.open_orders() == 0
+  claim result.id == id and result.capacity() == capacity and result.open_orders() == 0
   claim every order: OrderId { result.attempt_at(order) is none }
   claim every worker: WorkerId { not result.knows(worker) }
 
