@@ -84,3 +84,16 @@ pub proof fn absorbing_adds_up(start: Entry, slot: u32, updates: [Update]) {
     }
   }
 }
+
+// A worker's batch has one update for each attempt, so only its total matters.
+pub proof fn one_update_settles_at_the_end(start: Tally, updates: [Update], attempt: Attempt) {
+  require start != tally.zero and updates.all_distinct(update => update.attempt)
+  claim settles(start, updates, attempt)
+    == (start.merged(total_for(updates, attempt)) == tally.zero)
+
+  if updates.last() is some(last) {
+    earlier = updates[..updates.size - 1]
+    one_update_settles_at_the_end(start, earlier, attempt)
+    prove if last.attempt == attempt { total_for(earlier, attempt) == tally.zero }
+  }
+}

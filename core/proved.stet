@@ -5,15 +5,13 @@
 // then holds after any number of those, in any order.
 
 import ./directory { Capacity }
-import ./task { OrderId, Task, TrackerId }
+import ./entry
+import ./owed as flow { Sent, is_awaited, owed }
+import ./tally { Tally }
+import ./task { Attempt, OrderId, Task, TrackerId, Update, total_for }
 import ./tracker { BatchRefusal, StartRefusal, Tracker }
 import ./window { Sequence }
-import ./worker { Batch, Worker }
-
-type Fate = on_its_way | applied | skipped
-
-// A batch is kept for good, so that it can be delivered again at any time.
-data Sent { batch: Batch, sender: Size, fate: Fate }
+import ./worker { Worker }
 
 pub type Shop {
   tracker: Tracker,
@@ -46,16 +44,54 @@ pub type Shop {
       sequence < worker.next_sequence or not @tracker.has_seen(worker.id, sequence)
     }
   }
-  claim every held in @tasks {
-    if held is some(task) { task.tracker == @tracker.id }
+  // The reports that an open attempt is still owed are just what would cancel its tally.
+  claim every order: OrderId {
+    if @tracker.attempt_at(order) is some(open) {
+      open.tally.merged(owed(@tasks, @workers, @sent, open.attempt)) == tally.zero
+    }
   }
+  claim every sent in @sent { sent.batch.updates.all_distinct(update => update.attempt) }
+  // Nothing is owed to an attempt that hasn't begun.
+  claim every held in @tasks {
+    if held is some(task) {
+      task.tracker == @tracker.id and task.attempt.serial < @tracker.next_serial
+    }
+  }
+  claim every worker in @workers { are_earlier(worker.updates, @tracker.next_serial) }
+  claim every sent in @sent { are_earlier(sent.batch.updates, @tracker.next_serial) }
+
+// The spec's main promise. An order is never left open once all of its tasks have been reported.
+pub proof fn an_open_order_awaits_a_report(shop: Shop, order: OrderId) {
+  claim if shop.tracker.attempt_at(order) is some(open) {
+    is_awaited(shop.tasks, shop.workers, shop.sent, open.attempt)
+  }
+
+  if shop.tracker.attempt_at(order) is some(open)
+      and not is_awaited(shop.tasks, shop.workers, shop.sent, open.attempt) {
+    flow.only_reports_are_owed(shop.tasks, shop.workers, shop.sent, open.attempt)
+  }
+}
 
 pub fn Shop.new(capacity: Capacity, id: TrackerId) -> Shop {
   Shop { tracker: Tracker.new(capacity, id) }
 }
 
 pub fn Shop.start(edit self, order: OrderId, deadline: MonotonicTime) fails StartRefusal {
-  @tasks.push(@tracker.start(order, deadline))
+  first = @tracker.start(order, deadline)
+  proof flow.only_reports_are_owed(@tasks, @workers, @sent, first.attempt)
+  prove every other: OrderId {
+    if @tracker.attempt_at(other) is some(open) {
+      open.tally.merged(owed(@tasks + [some(first)], @workers, @sent, open.attempt)) == tally.zero
+    }
+  } by {
+    if @tracker.attempt_at(other) is some(open) {
+      flow.adding_a_task(@tasks, @workers, @sent, first, open.attempt)
+      prove other == order or open.attempt.serial < first.attempt.serial
+      cases other == order
+    }
+  }
+
+  @tasks.push(first)
   @started.push(order)
 }
 
@@ -63,6 +99,14 @@ pub fn Shop.spawn(edit self, parent: Int) {
   edit held = @tasks.get(parent) else return
   edit task = held else return
   child = task.spawn()
+  prove every attempt: Attempt {
+    owed(@tasks + [some(child)], @workers, @sent, attempt) == (old self).owes(attempt)
+  } by {
+    gain = Update { attempt: child.attempt, tally: tally.created(child.id) }.share_of(attempt)
+    flow.a_task_gains(old @tasks, @tasks, @workers, @sent, parent, gain, attempt)
+    flow.adding_a_task(@tasks, @workers, @sent, child, attempt)
+  }
+
   @tasks.push(child)
 }
 
@@ -71,13 +115,31 @@ pub fn Shop.finish(edit self, position: Int, finisher: Int) {
 
   edit worker = @workers.get(finisher) else return
   edit held = @tasks.get(position) else return
-  worker.finish(held.take() else return)
+  task = held.take() else return
+  spec report = task.owed()
+  worker.finish(task)
+  prove every attempt: Attempt {
+    owed(@tasks, @workers, @sent, attempt) == (old self).owes(attempt)
+  } by {
+    share = report.share_of(attempt)
+    flow.a_task_gains(@tasks, old @tasks, old @workers, @sent, position, share, attempt)
+    flow.a_worker_gains(@tasks, old @workers, @workers, @sent, finisher, share, attempt)
+  }
 }
 
 pub fn Shop.flush(edit self, sender: Size) {
   edit worker = @workers.get(sender) else return
   batch = worker.flush() else return
-  @sent.push(Sent { batch, sender, fate: :on_its_way })
+  new = Sent { batch, sender, fate: :on_its_way }
+  prove every attempt: Attempt {
+    owed(@tasks, @workers, @sent + [new], attempt) == (old self).owes(attempt)
+  } by {
+    share = total_for(new.batch.updates, attempt)
+    flow.a_worker_gains(@tasks, @workers, old @workers, @sent, sender, share, attempt)
+    flow.adding_a_batch(@tasks, @workers, @sent, new, attempt)
+  }
+
+  @sent.push(new)
 }
 
 pub fn Shop.deliver(edit self, position: Size) -> List<OrderId> fails BatchRefusal {
@@ -88,9 +150,32 @@ pub fn Shop.deliver(edit self, position: Size) -> List<OrderId> fails BatchRefus
   claim if before.fate != :on_its_way { fails }
   claim if before.fate == :on_its_way { never fails :repeated }
 
+  // An order completes exactly when the reports that it's still owed, if any, cancel each other.
+  claim if succeeds {
+    every order: OrderId {
+      result.has(order)
+        == ((old @tracker).attempt_at(order) is some(open) and @owes(open.attempt) == tally.zero)
+    }
+  }
+
   completed = @tracker.apply(@sent[position].batch)
   @sent[position].fate = :applied
   @ended.extend(completed)
+  prove every order: OrderId {
+    if (old @tracker).attempt_at(order) is some(open) {
+      rest = owed(@tasks, @workers, @sent, open.attempt)
+      open.after(before.batch.updates).tally.merged(rest) == tally.zero
+        and completed.has(order) == (rest == tally.zero)
+    }
+  } by {
+    if (old @tracker).attempt_at(order) is some(open) {
+      share = total_for(before.batch.updates, open.attempt)
+      flow.a_batch_gains(@tasks, @workers, @sent, old @sent, position, share, open.attempt)
+      tally.the_rest_cancels(open.tally, share, owed(@tasks, @workers, @sent, open.attempt))
+      entry.one_update_settles_at_the_end(open.tally, before.batch.updates, open.attempt)
+    }
+  }
+
   completed
 }
 
@@ -98,6 +183,11 @@ pub fn Shop.skip(edit self, position: Int) fails BatchRefusal {
   edit sent = @sent.get(position) else return
   @tracker.skip_batch(sent.batch.worker, sent.batch.sequence)
   sent.fate = :skipped
+  prove every attempt: Attempt {
+    owed(@tasks, @workers, @sent, attempt) == (old self).owes(attempt)
+  } by {
+    flow.a_batch_gains(@tasks, @workers, old @sent, @sent, position, tally.zero, attempt)
+  }
 }
 
 pub fn Shop.expire(edit self, now: MonotonicTime) { @ended.extend(@tracker.expire(now)) }
@@ -106,9 +196,24 @@ pub fn Shop.abandon(edit self, order: OrderId) {
   if @tracker.abandon(order) { @ended.push(order) }
 }
 
-pub fn Shop.add_worker(edit self) { @workers.push(Worker.new(@tracker.add_worker())) }
+pub fn Shop.add_worker(edit self) {
+  new = Worker.new(@tracker.add_worker())
+  prove every attempt: Attempt {
+    owed(@tasks, @workers + [new], @sent, attempt) == (old self).owes(attempt)
+  } by {
+    flow.adding_a_worker(@tasks, @workers, @sent, new, attempt)
+  }
+
+  @workers.push(new)
+}
 
 // The worker isn't told, and may go on finishing tasks and sending batches.
 pub fn Shop.remove_worker(edit self, position: Int) {
   if @workers.get(position) is some(worker) { _ = @tracker.remove_worker(worker.id) }
+}
+
+spec fn Shop.owes(self, attempt: Attempt) -> Tally { owed(@tasks, @workers, @sent, attempt) }
+
+spec fn are_earlier(updates: [Update], serial: u64) -> Bool {
+  every update in updates { update.attempt.serial < serial }
 }

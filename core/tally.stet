@@ -42,3 +42,38 @@ pub proof fn only_its_own_report_settles_a_task(id: u64, other: u64) {
   claim not created(id).is_settled()
   claim created(id).merged(finished(other)).is_settled() == (id == other)
 }
+
+pub spec fn total(tallies: [Tally]) -> Tally {
+  claim if every each in tallies { each == zero } { result == zero }
+
+  last = tallies.last() else return zero
+  total(tallies[..tallies.size - 1]).merged(last)
+}
+
+// What's added to one tally of a list is added to their total.
+pub proof fn total_gains(before: [Tally], after: [Tally], at: Int, gain: Tally) {
+  require 0 <= at < before.size and after.size == before.size
+  require every i in 0..before.size {
+    after[i] == if i == at { before[i].merged(gain) } else { before[i] }
+  }
+
+  claim total(after) == total(before).merged(gain)
+
+  last = before.size - 1
+  if at < last {
+    total_gains(before[..last], after[..last], at, gain)
+    order_and_grouping_are_ignored(total(before[..last]), gain, before[last])
+    order_and_grouping_are_ignored(total(before[..last]), before[last], gain)
+    order_and_grouping_are_ignored(gain, before[last], zero)
+  } else {
+    prove after[..last] == before[..last]
+    order_and_grouping_are_ignored(total(before[..last]), before[last], gain)
+  }
+}
+
+// If three parts cancel, then the first two do exactly when the third is nothing.
+pub proof fn the_rest_cancels(start: Tally, part: Tally, rest: Tally) {
+  require start.merged(rest.merged(part)) == zero
+  claim start.merged(part).merged(rest) == zero
+  claim (start.merged(part) == zero) == (rest == zero)
+}

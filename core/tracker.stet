@@ -11,7 +11,7 @@ import ./worker { Batch, WorkerId }
 pub unique type Tracker {
   internal readonly id: TrackerId,
   slots: Slots,
-  next_serial: Serial,
+  internal readonly next_serial: Serial,
   windows: Map<Int, Window>,  // By worker number.
   next_worker: Int,
 }

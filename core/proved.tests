@@ -1,0 +1,16 @@
+// A Shop whose methods did nothing would keep its claims too.
+test "a shop's order completes at its last report, which isn't its last task's" {
+  var shop = Shop.new(1, 7)
+  shop.add_worker()
+  shop.start(100, MonotonicTime.distant_future())
+  shop.spawn(0)
+  for task in 0..2 {
+    shop.finish(task, 0)
+    shop.flush(0)
+  }
+
+  expect shop.deliver(1).is_empty()
+  expect shop.deliver(1) fails :repeated
+  expect shop.deliver(0) == [100]
+  expect shop.started == [100] and shop.ended == [100]
+}
