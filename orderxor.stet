@@ -7,6 +7,9 @@
 
 pub module
 
+must only panic explicitly
+must terminate
+
 import ./core/directory
 import ./core/task
 import ./core/tracker

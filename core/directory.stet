@@ -18,7 +18,7 @@ pub type Directory {
   orders: List<OrderId>,
   next: List<u32>,  // Links an open slot into its bucket's chain, and a vacant one to the others.
   first_vacant: u32,
-  pub readonly size: Size,
+  pub readonly size: u32,
   slots: ProofOnly<SpecMap<OrderId, u32>>,  // What the table stands for.
   places: ProofOnly<List<Place>>,           // By slot.
 }

@@ -126,7 +126,7 @@ pub fn Tracker.start(edit self, order: OrderId, deadline: MonotonicTime) -> Task
   first = task.root(@id, order, Attempt { serial: @next_serial, slot })
   @slots.entries[slot] = Entry { serial: @next_serial, tally: tally.created(first.id) }
   @slots.deadlines.set(slot, deadline)
-  @next_serial += 1
+  @next_serial = @next_serial.checked_add(1) else panic("a tracker starts under 2^64 attempts")
   first
 }
 
@@ -171,7 +171,7 @@ pub fn Tracker.add_worker(edit self) -> WorkerId {
 
   worker = WorkerId.new(@id, @next_worker)
   @windows[worker.number] = Window.new()
-  @next_worker += 1
+  @next_worker = @next_worker.checked_add(1) else panic("a tracker adds under 2^63 workers")
   worker
 }
 

@@ -41,7 +41,7 @@ pub fn Window.admit(edit self, sequence: Sequence) -> Arrival {
   arrived = @arrived | (u64(1) << offset)
   run = (~arrived).trailing_zeros()
   self = Window {
-    oldest_missing: @oldest_missing + run,
+    oldest_missing: @oldest_missing.checked_add(run) else panic("a worker has under 2^63 batches"),
     arrived: if run == width { 0 } else { arrived >> run },
   }
 

@@ -130,7 +130,7 @@ pub fn Worker.flush(edit self) -> Batch? {
   updates = replace(edit @updates, [])
   @updates.reserve(updates.size)
   @cells = empty_cells(updates.size)
-  @next_sequence += 1
+  @next_sequence = @next_sequence.checked_add(1) else panic("a worker has under 2^63 batches")
   Batch { worker: @id, sequence: @next_sequence - 1, updates }
 }
 
