@@ -53,6 +53,7 @@ pub fn Deadlines.take_passed(edit self, now: MonotonicTime) -> List<u32> {
 
   var passed = List<u32>()
   for group in 0..@groups.size {
+    // A group or a block that's passed over counts as swept, since its bound says nothing is due.
     invariant is_swept(old @slots, @slots, now, passed, group * fan_out * fan_out)
 
     if @groups[group] < now {
@@ -77,9 +78,6 @@ fn Deadlines.sweep_group(
 
   var earliest = no_deadline
   for block in group * fan_out..min((group + 1) * fan_out, @blocks.size) {
-    invariant is_swept(before, @slots, now, passed, block * fan_out)
-    invariant every done in group * fan_out..block { earliest <= @blocks[done] }
-
     if @blocks[block] < now { @sweep_block(block, now, edit passed, before) }
     earliest = min(earliest, @blocks[block])
   }
@@ -101,8 +99,6 @@ fn Deadlines.sweep_block(
 
   var earliest = no_deadline
   for slot in block * fan_out..min((block + 1) * fan_out, @slots.size) {
-    invariant is_swept(before, @slots, now, passed, slot)
-    invariant are_bounds(@blocks, @slots)
     invariant @blocks[block] <= earliest
     invariant every done in block * fan_out..slot { earliest <= @slots[done] }
 

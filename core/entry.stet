@@ -79,8 +79,6 @@ pub proof fn absorbing_adds_up(start: Entry, slot: u32, updates: [Update]) {
       prove if not settles(start.tally, earlier, attempt) {
         start.tally.merged(total_for(earlier, attempt)) != tally.zero
       }
-
-      cases last.attempt == attempt, settles(start.tally, earlier, attempt)
     }
   }
 }

@@ -64,9 +64,7 @@ pub proof fn total_gains(before: [Tally], after: [Tally], at: Int, gain: Tally) 
     total_gains(before[..last], after[..last], at, gain)
     order_and_grouping_are_ignored(total(before[..last]), gain, before[last])
     order_and_grouping_are_ignored(total(before[..last]), before[last], gain)
-    order_and_grouping_are_ignored(gain, before[last], zero)
   } else {
-    prove after[..last] == before[..last]
     order_and_grouping_are_ignored(total(before[..last]), before[last], gain)
   }
 }

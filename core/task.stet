@@ -37,12 +37,7 @@ pub proof fn merging_keeps_the_total(updates: [Update], at: Int, report: Update,
     == total_for(updates, attempt).merged(report.share_of(attempt))
 
   earlier = updates[..updates.size - 1]
-  if at < earlier.size {
-    merging_keeps_the_total(earlier, at, report, attempt)
-    prove updates.with_item_at(at, merged)[..earlier.size] == earlier.with_item_at(at, merged)
-  } else {
-    prove updates.with_item_at(at, merged)[..earlier.size] == earlier
-  }
+  if at < earlier.size { merging_keeps_the_total(earlier, at, report, attempt) }
 }
 
 pub spec fn Update.share_of(self, attempt: Attempt) -> Tally {

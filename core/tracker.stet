@@ -229,6 +229,7 @@ pub fn Tracker.apply(edit self, batch: Batch) -> List<OrderId> fails BatchRefusa
       @slots.entries[slot] == before or has_update_for(batch.updates, before.serial)
     }
 
+    // Completing an attempt empties its entry, so no later update can list its slot again.
     invariant completed.all_distinct(slot => slot)
     invariant every slot in completed {
       @slots.directory.order_in(slot) is not none and @slots.entries.get(slot) == entry.vacant

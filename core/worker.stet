@@ -148,13 +148,6 @@ inline fn find_cell(cells: [u32], updates: [Update], attempt: Attempt) -> Int {
   spec empty = cells.find(0) else 0
   var cell = home(attempt, cells.size)
   while cells[cell] != 0 and updates[cells[cell] - 1].attempt != attempt {
-    invariant 0 <= cell < cells.size
-    invariant every passed, held in cells {
-      if is_probed_before(passed, cell, attempt, cells.size) {
-        held != 0 and updates[held - 1].attempt != attempt
-      }
-    }
-
     decreases if cell <= empty { empty - cell } else { empty + cells.size - cell }
 
     cell = if cell + 1 == cells.size { 0 } else { cell + 1 }
