@@ -26,9 +26,11 @@
   even after its deadline.
 - A full tracker refuses a new order. It never grows, and never drops an open order to make room.
 - A tracker's capacity is from 1 to 2^32 - 1, since slots are numbered in 32 bits.
+- A worker has to be flushed before it has 2^32 updates pending, or `finish` panics.
 - A tracker isn't saved. After a restart, its open orders have to be started again on a tracker with
   a new id. The old one's batches are then refused as `:unknown_worker`, and its tasks as
   `ForeignTask`.
-- A batch that was skipped is refused as `:repeated` if it turns up after all.
+- A batch that was skipped is refused as `:repeated` if it turns up after all. That holds even
+  if its worker hadn't made it yet when it was skipped.
 - `from_bytes` refuses bytes of the wrong shape, but has no checksum of its own. Catching damage on
   the way is the transport's job.

@@ -76,25 +76,52 @@ a shared Xeon, where some runs take twice as long.
 | Find that no order has timed out | 200 ns |
 
 ## What's proved
-- A batch is accepted exactly when it's new, from a known worker and within that worker's window. A
-  batch that's refused changes nothing. Accepting one marks that batch as seen, and no other. No call
-  but adding or removing a worker unmarks one, and those two are only tested.
-- A tracker never reuses a serial number, and a batch leaves an attempt's checksum and count
-  alone unless it has an update with that attempt's number. That a worker keeps different attempts'
-  reports apart is only tested.
-- An update completes an attempt exactly when it brings both the checksum and the count to zero, and
-  then empties its entry, which no later update can match. That the right order is then returned, and
-  returned once, is only tested.
-- Merging reports gives the same checksum and count in any order and any grouping.
-- Starting an order never allocates.
+**Over a whole run.** core/proved.stet makes the real calls on a tracker and all of its tasks,
+workers and batches. These hold after any number of them, with batches arriving in any order and any
+number of times:
+- An order is never left open once all of its tasks have been reported, in batches that were
+  applied.
+- Each attempt ends once. An order has completed, timed out or been abandoned exactly as often as it
+  was started, apart from the one attempt that may still be open.
+- A batch completes an order exactly when that attempt's remaining reports add up to a zero checksum
+  and a zero count. No other attempt's reports come into it, not even the same order's.
+- No batch counts twice, and one that hasn't been applied or skipped is never taken for a repeat.
+
+That proof stops at what a caller has to get right. It supposes that each task is finished once at
+most, each worker id goes to one Worker, batches arrive undamaged, no two trackers share an id, and
+only a batch that was really sent is skipped.
+
+**For each call,** whatever the caller does:
+- `start` is refused exactly when the order is open or the tracker is full. Otherwise it opens an
+  attempt with a serial number that the tracker has never used, and changes no other order.
+- `expire` ends and returns just the orders whose deadlines are earlier than now, each once.
+  `abandon` ends just the order that it's given. No call changes an open attempt's deadline.
+- `apply` adds each update to its own attempt, ignores those for attempts that have ended, and
+  returns just the orders whose checksum and count both reach zero, each once.
+- A batch is accepted or skipped exactly when it's new, from a known worker and within that worker's
+  window. That marks it as seen, and no other. A refusal changes nothing and gives the right reason,
+  and `:too_early` holds the oldest missing batch.
+- A batch stays seen until its own worker is removed. No worker id is issued twice, and a worker
+  that was removed stays removed.
+- A worker adds each report to its own attempt's update, and has one update for each attempt. A
+  flush hands them all over, under the next number.
+- Tasks, batches and worker ids read back from their bytes as they were.
+- A tracker's slots are fixed in number, and starting or abandoning an order never allocates.
+
+Every loop ends, and no index or sum can fail. There are five calls of `panic`: four for counters
+that take 2^63 calls or more to run out, and one for a worker with 2^32 updates pending. `stet add`
+also mentions 3 loops that may not terminate, since it doesn't run the proofs that they end.
 
 ## What's only tested
-The whole package runs beside a plain model that lists every task (tests/model.tests), with late,
-repeated and early batches, timeouts and retries. That checks that each attempt ends exactly once,
-completes at its last report and no sooner, and times out only after its deadline. Other tests cover
-the two hash tables, the deadlines, damaged bytes and a million orders. Indexes are checked at run
-time. Memory was measured by hand.
+**That an order doesn't complete early rests on chance.** It would if its counts balanced while the
+ids of its unreported tasks happened to cancel. The odds are about 1 in 2^64 for each update if the
+ids are as good as random, and their mixing is only tested. They aren't cryptographic, so workers
+have to be trusted.
 
-One thing rests on chance. An order would complete early if its counts balanced while the ids of its
-unreported tasks happened to cancel. The odds are about 1 in 2^64 for each update. The ids aren't
-cryptographic, so workers have to be trusted.
+The whole package also runs beside a plain model that lists every task (tests/model.tests), which
+checks that each order completes at its last report and no sooner. It has late, repeated, early and
+skipped batches, timeouts, retries, workers that come and go, and up to 4,200 open orders.
+
+tests/memory.tests checks that an order takes six words, and that neither the tracker nor a worker
+grows with an order's tasks. Other tests cover damaged bytes, a task that's run twice, a restart and
+a million orders. The times above were measured by hand, and nothing checks them.

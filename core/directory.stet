@@ -61,8 +61,7 @@ pub fn Directory.new(capacity: Capacity, salt: u64) -> Directory {
     size: 0,
     slots: proof_only(SpecMap<OrderId, u32>()),
     places: proof_only(
-      range_list(0, capacity)
-        .map(slot => { Place { chain: vacant_chain, height: capacity - slot } })
+      range_list(0, capacity).map(slot => Place { chain: vacant_chain, height: capacity - slot })
     ),
   }
 }
