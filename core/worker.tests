@@ -58,3 +58,21 @@ test "a batch adds up to its tasks' reports" (rounds: List<List<(u8, u8)>>) {
     for update in updates { expect expected.get(update.attempt.serial) == update.tally }
   }
 }
+
+// Finishes a task for each of `count` evenly spaced attempts. Returns how many cells have to be
+// passed over to find all of their updates again.
+fn extra_probes(first: Int, spacing: Int, count: Int) -> Int {
+  var worker = new_worker(), probes = 0
+  for step in 0..count { worker.finish(first_task(first + step * spacing)) }
+  for cell, held in worker.cells {
+    if held == 0 { continue }
+    start = home(worker.updates[held - 1].attempt, worker.cells.size)
+    probes += (cell - start).floor_mod(worker.cells.size)
+  }
+
+  probes
+}
+
+test "a worker that gets every 2,584th of a million orders finds their updates quickly" {
+  expect extra_probes(first: 1, spacing: 2584, count: 387) < 387
+}
