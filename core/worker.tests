@@ -76,3 +76,14 @@ fn extra_probes(first: Int, spacing: Int, count: Int) -> Int {
 test "a worker that gets every 2,584th of a million orders finds their updates quickly" {
   expect extra_probes(first: 1, spacing: 2584, count: 387) < 387
 }
+
+// Orders are often dealt out to workers in turn, so a worker's serial numbers are evenly spaced.
+test "finding an update takes under two probes on average, however orders are dealt out" {
+  count = each(64, 250)
+  spacings = List.filled_by(3000, n => n + 1) + List.filled_by(48, n => 1 << n)
+  expect spacings.count(spacing => extra_probes(1, spacing, count) >= count) == 0
+}
+
+test "finding an update is as quick later in a tracker's life" (started: u32, between: u32) {
+  expect extra_probes(first: Int(started) + 1, spacing: Int(between) + 1, count: 250) < 250
+}
