@@ -1,7 +1,7 @@
 // Task ids, which workers make without asking the tracker or each other.
 
 // 2^64 divided by the golden ratio. It's odd, so multiplying by it loses nothing.
-pub const golden: u64 = 0x9e37_79b9_7f4a_7c15
+const golden: u64 = 0x9e37_79b9_7f4a_7c15
 
 // SplitMix64's finalizer. No two inputs have the same result, and each bit of the input affects
 // every bit of the result.

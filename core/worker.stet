@@ -156,11 +156,12 @@ inline fn find_cell(cells: [u32], updates: [Update], attempt: Attempt) -> Int {
   cell
 }
 
-// The cell at which a search starts.
+// The cell at which a search starts. A worker's serial numbers are often evenly spaced, and just
+// multiplying them would crowd some spacings into a few cells.
 fn home(attempt: Attempt, cells: Size) -> Int {
   claim if cells > 0 { 0 <= result < cells }
 
-  Int((attempt.serial *% ids.golden).mul_high(u64(cells)))
+  Int(ids.mix(attempt.serial).mul_high(u64(cells)))
 }
 
 // Leaves room for twice as many updates.
