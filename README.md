@@ -103,6 +103,7 @@ only a batch that was really sent is skipped.
   and `:too_early` holds the oldest missing batch.
 - A batch stays seen until its own worker is removed. No worker id is issued twice, and a worker
   that was removed stays removed.
+- `spawn` gives each of a task's first 2^64 children a different id.
 - A worker adds each report to its own attempt's update, and has one update for each attempt. A
   flush hands them all over, under the next number.
 - Tasks, batches and worker ids read back from their bytes as they were.

@@ -13,3 +13,72 @@ pub fn mix(n: u64) -> u64 {
 
 // Plain serial numbers wouldn't do as ids, since small sets of them cancel: 1 ^ 2 ^ 3 is 0.
 pub fn child_id(parent: u64, number: u64) -> u64 { mix(parent +% number *% golden) }
+
+// Each step from a child's number to its id can be undone.
+pub proof fn child_ids_differ(parent: u64, first: u64, second: u64) {
+  claim if first != second { child_id(parent, first) != child_id(parent, second) }
+
+  multiplying_loses_nothing(first, second, golden, inverse: 0xf1de_83e1_9937_733d)
+  mixing_loses_nothing(parent +% first *% golden, parent +% second *% golden)
+}
+
+proof fn mixing_loses_nothing(m: u64, n: u64) {
+  claim if m != n { mix(m) != mix(n) }
+
+  first: u64 = 0xbf58_476d_1ce4_e5b9
+  folding_loses_nothing(m, n, 30)
+  multiplying_loses_nothing(folded(m, 30), folded(n, 30), first, inverse: 0x96de_1b17_3f11_9089)
+
+  second: u64 = 0x94d0_49bb_1331_11eb
+  (m1, n1) = (folded(m, 30) *% first, folded(n, 30) *% first)
+  folding_loses_nothing(m1, n1, 27)
+  multiplying_loses_nothing(folded(m1, 27), folded(n1, 27), second, inverse: 0x3196_42b2_d24d_8ec3)
+
+  folding_loses_nothing(folded(m1, 27) *% second, folded(n1, 27) *% second, 31)
+}
+
+spec fn folded(n: u64, shift: Int) -> u64 {
+  require 0 < shift < 64
+
+  n ^ (n >> shift)
+}
+
+proof fn folding_loses_nothing(m: u64, n: u64, shift: Int) {
+  require shift is 27 | 30 | 31
+  claim if m != n { folded(m, shift) != folded(n, shift) }
+
+  prove ((m >> shift) ^ (n >> shift)) == ((m ^ n) >> shift) by { cases shift }
+  prove (m == n) == ((m ^ n) == 0)
+
+  shifting_shrinks(m ^ n, shift)
+
+  xor_changes_sides(m, n, m >> shift, n >> shift)
+}
+
+proof fn shifting_shrinks(n: u64, shift: Int) {
+  require 0 < shift < 64
+  claim if n != 0 { (n >> shift) < n }
+}
+
+proof fn xor_changes_sides(a: u64, b: u64, c: u64, d: u64) {
+  claim if (a ^ c) == (b ^ d) { (a ^ b) == (c ^ d) }
+}
+
+proof fn multiplying_loses_nothing(m: u64, n: u64, factor: u64, inverse: u64) {
+  require (factor * inverse) % (1 << 64) == 1
+  claim if m != n { m *% factor != n *% factor }
+
+  the_inverse_undoes(m, factor, inverse)
+  the_inverse_undoes(n, factor, inverse)
+}
+
+proof fn the_inverse_undoes(n: u64, factor: u64, inverse: u64) {
+  require (factor * inverse) % (1 << 64) == 1
+  claim ((n *% factor) * inverse) % (1 << 64) == n
+
+  carry = n * factor / (1 << 64)
+  excess = factor * inverse / (1 << 64)
+  multiply_both_sides(n *% factor, n * factor - carry * (1 << 64), inverse)
+  multiply_both_sides(factor * inverse, 1 + excess * (1 << 64), n)
+  prove (n *% factor) * inverse == n + (n * excess - carry * inverse) * (1 << 64)
+}

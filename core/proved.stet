@@ -6,6 +6,7 @@
 
 import ./directory { Capacity }
 import ./entry
+import ./ids
 import ./owed as flow { Sent, is_awaited, owed }
 import ./tally { Tally }
 import ./task { Attempt, OrderId, Task, TrackerId, Update, total_for }
@@ -70,6 +71,22 @@ pub proof fn an_open_order_awaits_a_report(shop: Shop, order: OrderId) {
       and not is_awaited(shop.tasks, shop.workers, shop.sent, open.attempt) {
     flow.only_reports_are_owed(shop.tasks, shop.workers, shop.sent, open.attempt)
   }
+}
+
+// No two of a task's children share an id, so two that are unreported can't cancel each other. The
+// arguments are the same task, at two points in its run.
+pub fn siblings_differ(edit earlier: Task, edit later: Task) -> Bool {
+  require earlier.id == later.id and earlier.children.balance != later.children.balance
+  claim result
+
+  first = earlier.spawn()
+  second = later.spawn()
+  proof ids.child_ids_differ(
+    earlier.id,
+    u64.wrap(earlier.children.balance),
+    u64.wrap(later.children.balance),
+  )
+  first.id != second.id
 }
 
 pub fn Shop.new(capacity: Capacity, id: TrackerId) -> Shop {
