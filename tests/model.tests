@@ -12,6 +12,7 @@ type Running { task: Task, number: Int, first_of_attempt: Int }
 type Desk {
   worker: Worker,
   finished: Set<Int> = Set(),
+  attempts: Set<Int> = Set(),  // Those that the finished tasks belong to.
   sent: Int = 0,
   arrived: Set<Int> = Set(),  // The batches that were applied or skipped.
   skipped: Set<Int> = Set(),
@@ -111,9 +112,12 @@ fn World.spawn(edit self, parent: Int) {
 }
 
 fn World.finish(edit self, position: Int, worker: Int) {
-  Running { task, number, .. } = @running.remove(position)
-  @desks[worker].worker.finish(task)
-  @desks[worker].finished.add(number)
+  Running { task, number, first_of_attempt } = @running.remove(position)
+  edit desk = @desks[worker]
+  desk.worker.finish(task)
+  desk.finished.add(number)
+  desk.attempts.add(first_of_attempt)
+  expect desk.worker.pending() == desk.attempts.size
 }
 
 fn World.flush(edit self, worker: Int) {
@@ -122,6 +126,7 @@ fn World.flush(edit self, worker: Int) {
   expect (flushed is none) == desk.finished.is_empty()
   batch = flushed else return
   @sent.push(Sent { batch, worker, number: desk.sent, tasks: replace(edit desk.finished, Set()) })
+  desk.attempts = Set()
   desk.sent += 1
 }
 
