@@ -58,8 +58,13 @@ tracker or each other. To send a value to another process, use `task.into_bytes(
 - **Keep a batch until it's applied or refused as `:repeated`.** Sending it again is always safe.
   `:too_early` means that it's 64 or more ahead of a missing batch from the same worker, and has to
   be offered again after that one.
-- **Finish each task once.** If your queue delivers a task's bytes twice and both copies are
-  finished, the order may time out instead of completing.
+- **A task that runs again has to spawn the same children, in the same order.** That happens when
+  your queue delivers its bytes twice, as it may after a worker crashes. A child's id comes from its
+  parent's id and its position. So if the runs differ, the order may complete with work undone, even
+  if only one of them is finished. If they might differ, abandon the order and retry it, instead of
+  running the task again.
+- **Finish each `task.id` of an order once.** A task that runs again spawns children with the same
+  ids as before. If both copies of any task are finished, the order may time out.
 
 ## Speed
 test/million.stet keeps a million orders open, and finishes their 7 million tasks in a random order.
@@ -87,9 +92,9 @@ number of times:
   and a zero count. No other attempt's reports come into it, not even the same order's.
 - No batch counts twice, and one that hasn't been applied or skipped is never taken for a repeat.
 
-That proof stops at what a caller has to get right. It supposes that each task is finished once at
-most, each worker id goes to one Worker, batches arrive undamaged, no two trackers share an id, and
-only a batch that was really sent is skipped.
+That proof stops at what a caller has to get right. It supposes that a task's bytes are read once at
+most, each worker id goes to one Worker, tasks and batches arrive undamaged, no two trackers share
+an id, and only a batch that was really sent is skipped.
 
 **For each call,** whatever the caller does:
 - `start` is refused exactly when the order is open or the tracker is full. Otherwise it opens an
@@ -122,6 +127,9 @@ have to be trusted.
 The whole package also runs beside a plain model that lists every task (tests/model.tests), which
 checks that each order completes at its last report and no sooner. It has late, repeated, early and
 skipped batches, timeouts, retries, workers that come and go, and up to 4,200 open orders.
+
+tests/running_again.tests checks that tasks that run again in the same way never complete an order
+early, and that it does complete if each id is finished once.
 
 tests/memory.tests checks that an order takes six words, and that neither the tracker nor a worker
 grows with an order's tasks. Other tests cover damaged bytes, a task that's run twice, a restart and

@@ -102,6 +102,9 @@ pub fn Task.into_bytes(take self) -> List<u8> {
 }
 
 // Returns none if the bytes aren't a task.
+//
+// If the same bytes are read twice, both copies give their nth child the same id. So they have to
+// spawn the same children in the same order, or one child's report can stand in for another's.
 pub fn Task.from_bytes(input: [u8]) -> Task? {
   SentTask { order, id, tracker, attempt, children } = try bytes.try_decode<SentTask>(input)
   Task { order, id, tracker, attempt, children }

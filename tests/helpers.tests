@@ -9,3 +9,5 @@ pub fn report(edit worker: Worker, take task: Task) -> Batch {
   worker.finish(task)
   worker.flush() else panic("a task was finished")
 }
+
+pub fn received(message: [u8]) -> Task { Task.from_bytes(message) else panic("it was a task") }

@@ -1,0 +1,87 @@
+// A queue may deliver a task's bytes again, as it does when a worker crashes partway through.
+
+import orderxor { Task, Tracker, Worker }
+import ./helpers { far_off, received, report }
+
+const task_count = 7
+
+// The first task is number 0, and they make a binary tree.
+fn children_of(number: Int) -> List<Int> {
+  [2 * number + 1, 2 * number + 2].filter(child => child < task_count)
+}
+
+data Message { number: Int, task: List<u8> }
+type Ending = finishes | crashes_after_one_child | crashes_after_its_children
+
+type Order {
+  tracker: Tracker,
+  worker: Worker,
+  queue: Map<u64, Message> = Map(),  // By task id, so it drops a task that it has had before.
+  reports: List<Int>,                // How often each task has been reported.
+}
+
+fn Order.new(tracker_id: u64) -> Order {
+  var tracker = Tracker.new(1, tracker_id)
+  worker = Worker.new(tracker.add_worker())
+  first = tracker.start(100, far_off)
+  var order = Order { tracker, worker, reports: List.filled(task_count, 0) }
+  order.send(0, first)
+  order
+}
+
+fn Order.send(edit self, number: Int, take task: Task) {
+  id = task.id
+  if not @queue.has(id) { @queue[id] = Message { number, task: task.into_bytes() } }
+}
+
+fn Order.run(edit self, message: Message, ending: Ending) {
+  var task = received(message.task)
+  for child in children_of(message.number) {
+    @send(child, task.spawn())
+    if ending is :crashes_after_one_child { return }
+  }
+
+  if ending is not :finishes { return }
+  _ = @tracker.apply(report(edit @worker, task))
+  @reports[message.number] += 1
+}
+
+test "tasks that run again in the same way never complete an order early" (
+  tracker_id: u64,
+  runs: List<(u8, Ending)>,
+) {
+  var order = Order.new(tracker_id)
+  for (pick, ending) in runs {
+    order.run(order.queue.values()[Int(pick) % order.queue.size], ending)
+    expect order.tracker.is_open(100) or not order.reports.has(0)
+  }
+}
+
+test "an order survives crashes if each task id is finished once" (
+  tracker_id: u64,
+  runs: List<(u8, Ending)>,
+) {
+  var order = Order.new(tracker_id)
+  for (pick, ending) in runs + List.filled(task_count, (u8(0), Ending.finishes)) {
+    waiting = order.queue.values().filter(message => order.reports[message.number] == 0)
+    expect order.tracker.is_open(100) == not waiting.is_empty()
+    if not waiting.is_empty() { order.run(waiting[Int(pick) % waiting.size], ending) }
+  }
+
+  expect order.queue.size == task_count and not order.tracker.is_open(100)
+}
+
+// This is the limit that README.md warns of, and NOTES.md asks the owner about.
+test "a task that runs again in another way can complete its order early" {
+  var tracker = Tracker.new(1, 7), worker = Worker.new(tracker.add_worker())
+  message = tracker.start(100, far_off).into_bytes()
+  var crashed = received(message), again = received(message)
+  first_charge = crashed.spawn()
+  ship = again.spawn()
+  second_charge = again.spawn()
+  expect first_charge.id == ship.id
+
+  worker.finish(first_charge)
+  worker.finish(second_charge)
+  expect tracker.apply(report(edit worker, again)) == [100]
+}
