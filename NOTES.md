@@ -15,6 +15,16 @@
   complete unshipped. If `from_bytes` took a random number for each run's ids, that order would time
   out, but so would many that now survive. Neither way notices a crashed run's children if the next
   run's reports all arrive before theirs.
+- **Should the package guard against a reused id?** We leave that to the caller. A tracker that
+  restarts with its old id lets an old batch complete an unrelated order, and a worker that does so
+  loses batches as `:repeated`. Each could draw a random number of its own instead, but the package
+  would then need the Random port, and its bytes would change.
+- **Should a batch that hasn't been made yet be skippable?** We allow any number in the window, and
+  that batch is then refused as `:repeated`, so its orders time out. `skip_batch` could take a later
+  batch of that worker's as evidence, but then its last batch could never be skipped.
+- **Should the bytes have a checksum?** `from_bytes` only refuses bytes of the wrong shape, and
+  leaves other damage to the transport. One changed byte can renumber a batch, so that a good one is
+  refused as `:repeated`. A checksum would catch that, but would change the bytes.
 
 ## Rules that must always hold
 These hold for a caller who keeps the rules in README.md's "Using it".
@@ -38,7 +48,6 @@ These hold for a caller who keeps the rules in README.md's "Using it".
 - A tracker isn't saved. After a restart, its open orders have to be started again on a tracker with
   a new id. The old one's batches are then refused as `:unknown_worker`, and its tasks as
   `ForeignTask`.
-- A batch that was skipped is refused as `:repeated` if it turns up after all. That holds even
-  if its worker hadn't made it yet when it was skipped.
-- `from_bytes` refuses bytes of the wrong shape, but has no checksum of its own. Catching damage on
-  the way is the transport's job.
+- A batch that was skipped is refused as `:repeated` if it turns up after all.
+- `finish` uses a task up even if it refuses it as a `ForeignTask`, so it can't be offered to another
+  tracker's worker.

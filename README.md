@@ -55,9 +55,14 @@ The package has no ports, so the queues, threads and clock are yours. Workers sh
 tracker or each other. To send a value to another process, use `task.into_bytes()`,
 `batch.to_bytes()` or `worker.id.to_bytes()`, and its type's `from_bytes`.
 
-- **Keep a batch until it's applied or refused as `:repeated`.** Sending it again is always safe.
-  `:too_early` means that it's 64 or more ahead of a missing batch from the same worker, and has to
-  be offered again after that one.
+- **Keep a batch until it's applied, or refused as `:repeated` or `:unknown_worker`.** Sending it
+  again is always safe. `:too_early` means that it's 64 or more ahead of a missing batch from the
+  same worker, and has to be offered again after that one.
+- **Remove a worker only after its batches are applied, and skip only a batch that was sent.** The
+  orders in a batch that's refused for either reason can only time out.
+- **Never reuse an id.** A second Worker with the same id has its batches refused as `:repeated`,
+  until it passes the first one's count. A tracker with an earlier one's id accepts that one's
+  batches, which can complete the wrong order.
 - **A task that runs again has to spawn the same children, in the same order.** That happens when
   your queue delivers its bytes twice, as it may after a worker crashes. A child's id comes from its
   parent's id and its position. So if the runs differ, the order may complete with work undone, even
@@ -112,7 +117,8 @@ an id, and only a batch that was really sent is skipped.
 - A worker adds each report to its own attempt's update, and has one update for each attempt. A
   flush hands them all over, under the next number.
 - Tasks, batches and worker ids read back from their bytes as they were.
-- A tracker's slots are fixed in number, and starting or abandoning an order never allocates.
+- A tracker's slots are fixed in number. Starting or abandoning an order never allocates, which the
+  compiler checks in this project's builds, but not in yours.
 
 Every loop ends, and no index or sum can fail. There are five calls of `panic`: four for counters
 that take 2^63 calls or more to run out, and one for a worker with 2^32 updates pending. `stet add`
@@ -132,5 +138,6 @@ tests/running_again.tests checks that tasks that run again in the same way never
 early, and that it does complete if each id is finished once.
 
 tests/memory.tests checks that an order takes six words, and that neither the tracker nor a worker
-grows with an order's tasks. Other tests cover damaged bytes, a task that's run twice, a restart and
-a million orders. The times above were measured by hand, and nothing checks them.
+grows with an order's tasks. Other tests cover damaged bytes, a restart, a million orders, that a
+worker's searches stay short, and that a task, a worker or a tracker can't be copied. The times
+above were measured by hand, and nothing checks them.

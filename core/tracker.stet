@@ -61,8 +61,9 @@ pub StartRefusal is Shown {
   }
 }
 
-// A batch that's :repeated has been counted already. One that's :too_early hasn't, and has to be
-// offered again after the missing batch, whose sequence number the case holds.
+// A batch that's :repeated has been counted or skipped already. One that's :too_early hasn't, and
+// has to be offered again after the missing batch, whose sequence number the case holds. One from
+// an :unknown_worker will never be accepted, though it may have been before its worker was removed.
 pub type BatchRefusal = repeated | too_early(Sequence) | unknown_worker
 
 pub BatchRefusal is Shown {
