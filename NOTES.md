@@ -49,5 +49,5 @@ These hold for a caller who keeps the rules in README.md's "Using it".
   a new id. The old one's batches are then refused as `:unknown_worker`, and its tasks as
   `ForeignTask`.
 - A batch that was skipped is refused as `:repeated` if it turns up after all.
-- `finish` uses a task up even if it refuses it as a `ForeignTask`, so it can't be offered to another
+- A task that's refused as a `ForeignTask` is still used up, so it can't then be offered to another
   tracker's worker.

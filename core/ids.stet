@@ -47,17 +47,10 @@ proof fn folding_loses_nothing(m: u64, n: u64, shift: Int) {
   require shift is 27 | 30 | 31
   claim if m != n { folded(m, shift) != folded(n, shift) }
 
-  prove ((m >> shift) ^ (n >> shift)) == ((m ^ n) >> shift) by { cases shift }
+  prove ((m >> shift) ^ (n >> shift)) == ((m ^ n) >> shift)
   prove (m == n) == ((m ^ n) == 0)
 
-  shifting_shrinks(m ^ n, shift)
-
   xor_changes_sides(m, n, m >> shift, n >> shift)
-}
-
-proof fn shifting_shrinks(n: u64, shift: Int) {
-  require 0 < shift < 64
-  claim if n != 0 { (n >> shift) < n }
 }
 
 proof fn xor_changes_sides(a: u64, b: u64, c: u64, d: u64) {
@@ -68,6 +61,7 @@ proof fn multiplying_loses_nothing(m: u64, n: u64, factor: u64, inverse: u64) {
   require (factor * inverse) % (1 << 64) == 1
   claim if m != n { m *% factor != n *% factor }
 
+  // If the products were equal, undoing each would give the same number.
   the_inverse_undoes(m, factor, inverse)
   the_inverse_undoes(n, factor, inverse)
 }
@@ -75,10 +69,4 @@ proof fn multiplying_loses_nothing(m: u64, n: u64, factor: u64, inverse: u64) {
 proof fn the_inverse_undoes(n: u64, factor: u64, inverse: u64) {
   require (factor * inverse) % (1 << 64) == 1
   claim ((n *% factor) * inverse) % (1 << 64) == n
-
-  carry = n * factor / (1 << 64)
-  excess = factor * inverse / (1 << 64)
-  multiply_both_sides(n *% factor, n * factor - carry * (1 << 64), inverse)
-  multiply_both_sides(factor * inverse, 1 + excess * (1 << 64), n)
-  prove (n *% factor) * inverse == n + (n * excess - carry * inverse) * (1 << 64)
 }
