@@ -10,4 +10,7 @@ pub fn report(edit worker: Worker, take task: Task) -> Batch {
   worker.flush() else panic("a task was finished")
 }
 
-pub fn received(message: [u8]) -> Task { Task.from_bytes(message) else panic("it was a task") }
+// The package can't be told which run this is yet.
+pub fn received(message: [u8], _run: u64) -> Task {
+  Task.from_bytes(message) else panic("it was a task")
+}

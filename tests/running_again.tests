@@ -1,7 +1,7 @@
 // A queue may deliver a task's bytes again, as it does when a worker crashes partway through.
 
 import orderxor { Task, Tracker, Worker }
-import ./helpers { far_off, received, report }
+import ./helpers { at, far_off, received, report }
 
 const task_count = 7
 
@@ -35,7 +35,7 @@ fn Order.send(edit self, number: Int, take task: Task) {
 }
 
 fn Order.run(edit self, message: Message, ending: Ending) {
-  var task = received(message.task)
+  var task = received(message.task, 7)
   for child in children_of(message.number) {
     @send(child, task.spawn())
     if ending is :crashes_after_one_child { return }
@@ -71,17 +71,17 @@ test "an order survives crashes if each task id is finished once" (
   expect order.queue.size == task_count and not order.tracker.is_open(100)
 }
 
-// This is the limit that README.md warns of, and NOTES.md asks the owner about.
-test "a task that runs again in another way can complete its order early" {
+test "a crashed run's charge doesn't stand in for the next run's ship" {
   var tracker = Tracker.new(1, 7), worker = Worker.new(tracker.add_worker())
-  message = tracker.start(100, far_off).into_bytes()
-  var crashed = received(message), again = received(message)
+  message = tracker.start(100, at(30)).into_bytes()
+  var crashed = received(message, 1), again = received(message, 2)
   first_charge = crashed.spawn()
   ship = again.spawn()
   second_charge = again.spawn()
-  expect first_charge.id == ship.id
+  for task in take [first_charge, second_charge, again, ship] {
+    expect tracker.apply(report(edit worker, task)).is_empty()
+    expect tracker.is_open(100)
+  }
 
-  worker.finish(first_charge)
-  worker.finish(second_charge)
-  expect tracker.apply(report(edit worker, again)) == [100]
+  expect tracker.expire(at(31)) == [100]
 }

@@ -9,11 +9,11 @@ test "an order completes with a worker that only gets and sends bytes" (order: u
   // The parent is passed on between its two spawns, and has to remember the first.
   var parent = tracker.start(order, far_off)
   first = parent.spawn().into_bytes()
-  parent = received(parent.into_bytes())
+  parent = received(parent.into_bytes(), 1)
   second = parent.spawn().into_bytes()
 
   for position, message in [parent.into_bytes(), first, second] {
-    task = received(message)
+    task = received(message, 2)
     expect task.order == order
     batch = Batch.from_bytes(report(edit worker, task).to_bytes()) else panic("it was a batch")
     expect tracker.apply(batch).size == Int(position == 2)
@@ -55,7 +55,7 @@ test "a task that's run twice doesn't stand in for one that hasn't run" {
   var parent = tracker.start(100, at(5))
   twice = parent.spawn().into_bytes()
   last = parent.spawn()
-  for task in take [parent, received(twice), received(twice), last] {
+  for task in take [parent, received(twice, 1), received(twice, 2), last] {
     expect tracker.apply(report(edit worker, task)).is_empty()
   }
 
@@ -65,7 +65,7 @@ test "a task that's run twice doesn't stand in for one that hasn't run" {
 test "three reports of one task cancel its id, but the counts keep the order open" {
   var tracker = Tracker.new(1, 7), worker = Worker.new(tracker.add_worker())
   message = tracker.start(100, far_off).into_bytes()
-  worker.finish(received(message))
-  worker.finish(received(message))
-  expect tracker.apply(report(edit worker, received(message))).is_empty()
+  worker.finish(received(message, 1))
+  worker.finish(received(message, 2))
+  expect tracker.apply(report(edit worker, received(message, 3))).is_empty()
 }
