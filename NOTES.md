@@ -8,13 +8,6 @@
 - **What if an order is started again after it has ended?** A few words for each open order can't
   remember every order that ever ended. So that's a new attempt, with an outcome of its own.
   "Exactly once" holds for each attempt, and an order has one open attempt at most.
-- **What if a queue delivers a task twice?** The spec only speaks of repeated batches. We give a
-  second run's children the same ids as the first's, so an order survives a worker's crash if the
-  queue drops the ids that it has had. But say that one run spawns "charge" and crashes, and the
-  next spawns "ship" and "charge". The first charge then counts as the ship, and the order can
-  complete unshipped. If `from_bytes` took a random number for each run's ids, that order would time
-  out, but so would many that now survive. Neither way notices a crashed run's children if the next
-  run's reports all arrive before theirs.
 - **Should the package guard against a reused id?** We leave that to the caller. A tracker that
   restarts with its old id lets an old batch complete an unrelated order, and a worker that does so
   loses batches as `:repeated`. Each could draw a random number of its own instead, but the package
@@ -28,9 +21,12 @@
 
 ## Rules that must always hold
 These hold for a caller who keeps the rules in README.md's "Using it".
-1. An order whose tasks have all been reported completes, whatever order the reports arrive in.
-2. An order doesn't complete while one of its tasks is unreported. It takes both a zero checksum and
+1. If each task's bytes are read once, an order completes exactly once, at its last report, whatever
+   run numbers are given and whatever order the reports arrive in. It takes both a zero checksum and
    as many tasks finished as were created.
+2. If every reading has its own run number, an order completes only when its first task is done,
+   however often tasks are delivered and whatever each run spawns. A task is done when one of its
+   runs has been reported, and all of that run's children are done.
 3. Each attempt ends once: it completes, times out or is abandoned, and is never heard of again.
 4. A repeated batch has no effect, and a new batch is never taken for a repeat.
 5. Reports from an attempt that has ended never affect its retry, or any other order.

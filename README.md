@@ -53,7 +53,8 @@ it with `stet build demo/main.stet -o tmp/demo`.
 
 The package has no ports, so the queues, threads and clock are yours. Workers share nothing with the
 tracker or each other. To send a value to another process, use `task.into_bytes()`,
-`batch.to_bytes()` or `worker.id.to_bytes()`, and its type's `from_bytes`.
+`batch.to_bytes()` or `worker.id.to_bytes()`, and its type's `from_bytes`. A task's also needs a run
+number, as the next section explains.
 
 - **Keep a batch until it's applied, or refused as `:repeated` or `:unknown_worker`.** Sending it
   again is always safe. `:too_early` means that it's 64 or more ahead of a missing batch from the
@@ -63,13 +64,39 @@ tracker or each other. To send a value to another process, use `task.into_bytes(
 - **Never reuse an id.** A second Worker with the same id has its batches refused as `:repeated`,
   until it passes the first one's count. A tracker with an earlier one's id accepts that one's
   batches, which can complete the wrong order.
-- **A task that runs again has to spawn the same children, in the same order.** That happens when
-  your queue delivers its bytes twice, as it may after a worker crashes. A child's id comes from its
-  parent's id and its position. So if the runs differ, the order may complete with work undone, even
-  if only one of them is finished. If they might differ, abandon the order and retry it, instead of
-  running the task again.
-- **Finish each `task.id` of an order once.** A task that runs again spawns children with the same
-  ids as before. If both copies of any task are finished, the order may time out.
+
+## Reading a task from bytes
+A queue may deliver a task again, as it does when a worker crashes. So each reading takes a run
+number, which is any `u64`. **Draw it at random, afresh for each reading:**
+
+```stet
+import shop/orderxor { Task }
+
+// Returns none if the bytes aren't a task.
+fn receive(message: [u8]) -> Task? {
+  run = Random.bytes(8).le64(0) else panic("there are 8 bytes")
+  Task.from_bytes(message, run)
+}
+```
+
+The number only affects the ids of the children that the task spawns from then on. The task keeps
+its own id, order and attempt, and the children that it had already spawned.
+
+**With a different number for each reading,** each run's children have ids of their own, whatever it
+spawns. An order then completes only when its first task is done. A task is done when one of its
+runs has been reported, and all of that run's children are done. Numbers as close as 0, 1 and 2 work
+as well as random ones, but a worker's own counter won't do, since another worker or a restart would
+repeat it. The cost is that the tracker never learns of a crashed run's children:
+- If one of them is reported, the order may time out, though all of its work was done.
+- The order may complete before one of them has finished.
+
+**With a fixed number,** each run gives its nth child the same id. That's only safe if your tasks
+always spawn the same children in the same order, and send the same ones as bytes. Have your queue
+drop a child whose `task.id` it has had, and an order then survives a crash, with no stray children.
+The cost is that **if two runs ever differ, the order may complete with work undone,** since one
+run's child can stand in for a different child of the other.
+
+With either choice, if two runs of one task are both reported, the order may time out.
 
 ## Speed
 test/million.stet keeps a million orders open, and finishes their 7 million tasks in a random order.
@@ -113,10 +140,11 @@ an id, and only a batch that was really sent is skipped.
   and `:too_early` holds the oldest missing batch.
 - A batch stays seen until its own worker is removed. No worker id is issued twice, and a worker
   that was removed stays removed.
-- `spawn` gives each of a task's first 2^64 children a different id.
+- `spawn` gives a different id to each of the first 2^64 children that one run of a task spawns.
 - A worker adds each report to its own attempt's update, and has one update for each attempt. A
   flush hands them all over, under the next number.
-- Tasks, batches and worker ids read back from their bytes as they were.
+- Batches and worker ids read back from their bytes as they were. So does a task, with any run
+  number, apart from the ids that it will give its next children.
 - A tracker's slots are fixed in number. Starting or abandoning an order never allocates, which the
   compiler checks in this project's builds, but not in yours.
 
@@ -134,8 +162,12 @@ The whole package also runs beside a plain model that lists every task (tests/mo
 checks that each order completes at its last report and no sooner. It has late, repeated, early and
 skipped batches, timeouts, retries, workers that come and go, and up to 4,200 open orders.
 
-tests/running_again.tests checks that tasks that run again in the same way never complete an order
-early, and that it does complete if each id is finished once.
+tests/redelivery.tests runs an order beside a model of which tasks are done. If each reading has its
+own number, the order only completes when its first task is done, however often tasks are delivered
+and whatever they spawn. If each message is read once, it completes at its last report and no sooner.
+
+tests/running_again.tests checks that with a fixed number, tasks that run again in the same way
+never complete an order early, and that it does complete if each id is finished once.
 
 tests/memory.tests checks that an order takes six words, and that neither the tracker nor a worker
 grows with an order's tasks. Other tests cover damaged bytes, a restart, a million orders, that a

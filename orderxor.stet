@@ -23,6 +23,7 @@ pub type Batch = worker.Batch
 
 pub type Capacity = directory.Capacity
 pub type OrderId = task.OrderId
+pub type RunNumber = task.RunNumber
 pub type Sequence = window.Sequence
 pub type TrackerId = task.TrackerId
 pub type WorkerId = worker.WorkerId

@@ -12,14 +12,20 @@ pub fn mix(n: u64) -> u64 {
 }
 
 // Plain serial numbers wouldn't do as ids, since small sets of them cancel: 1 ^ 2 ^ 3 is 0.
-pub fn child_id(parent: u64, number: u64) -> u64 { mix(parent +% number *% golden) }
+pub fn child_id(seed: u64, number: u64) -> u64 { mix(seed +% number *% golden) }
+
+// What a task's children are derived from once it's been read from bytes, in place of its own id.
+//
+// The id is mixed before the run is added, so that no natural choice of run, such as 0 or the id
+// itself, gives another task's seed. The sum is mixed so that no two runs are a few children apart.
+pub fn run_seed(task: u64, run: u64) -> u64 { mix(mix(task) +% run) }
 
 // Each step from a child's number to its id can be undone.
-pub proof fn child_ids_differ(parent: u64, first: u64, second: u64) {
-  claim if first != second { child_id(parent, first) != child_id(parent, second) }
+pub proof fn child_ids_differ(seed: u64, first: u64, second: u64) {
+  claim if first != second { child_id(seed, first) != child_id(seed, second) }
 
   multiplying_loses_nothing(first, second, golden, inverse: 0xf1de_83e1_9937_733d)
-  mixing_loses_nothing(parent +% first *% golden, parent +% second *% golden)
+  mixing_loses_nothing(seed +% first *% golden, seed +% second *% golden)
 }
 
 proof fn mixing_loses_nothing(m: u64, n: u64) {

@@ -73,16 +73,16 @@ pub proof fn an_open_order_awaits_a_report(shop: Shop, order: OrderId) {
   }
 }
 
-// No two of a task's children share an id, so two that are unreported can't cancel each other. The
-// arguments are the same task, at two points in its run.
+// No two children that one run spawns share an id, so two that are unreported can't cancel each
+// other. The arguments are the same task, at two points in that run.
 pub fn siblings_differ(edit earlier: Task, edit later: Task) -> Bool {
-  require earlier.id == later.id and earlier.children.balance != later.children.balance
+  require earlier.seed == later.seed and earlier.children.balance != later.children.balance
   claim result
 
   first = earlier.spawn()
   second = later.spawn()
   proof ids.child_ids_differ(
-    earlier.id,
+    earlier.seed,
     u64.wrap(earlier.children.balance),
     u64.wrap(later.children.balance),
   )

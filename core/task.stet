@@ -10,6 +10,9 @@ pub type OrderId = u64
 // Tells a tracker from every other, including the one that ran before a restart.
 pub type TrackerId = u64
 
+// Tells one reading of a task's bytes from another. Any value will do.
+pub type RunNumber = u64
+
 // A tracker numbers its attempts from 1, and never uses a number twice.
 pub type Serial = u64 where it > 0
 
@@ -55,22 +58,26 @@ pub unique type Task {
   internal readonly tracker: TrackerId,
   internal readonly attempt: Attempt,
   internal readonly children: Tally = tally.zero,
+  // Its children's ids come from this. It's the task's own id, unless the task was read from bytes.
+  internal readonly seed: u64,
 }
 
 // The first task of an attempt. Its id, and so its children's, differ from any earlier attempt's.
 internal fn root(tracker: TrackerId, order: OrderId, attempt: Attempt) -> Task {
-  Task { order, id: ids.child_id(ids.mix(tracker), attempt.serial), tracker, attempt }
+  id = ids.child_id(ids.mix(tracker), attempt.serial)
+  Task { order, id, tracker, attempt, seed: id }
 }
 
 // Creates another task for the same order. It may be handed on, and even finish, before this one.
 pub fn Task.spawn(edit self) -> Task {
   claim result.order == @order and result.tracker == @tracker and result.attempt == @attempt
   claim @attempt == old @attempt and @id == old @id and result.children == tally.zero
+  claim @seed == old @seed and result.seed == result.id
   claim @children == (old @children).merged(tally.created(result.id))
 
-  id = ids.child_id(@id, u64.wrap(@children.balance +% 1))
+  id = ids.child_id(@seed, u64.wrap(@children.balance +% 1))
   @children = @children.merged(tally.created(id))
-  Task { order: @order, id, tracker: @tracker, attempt: @attempt }
+  Task { order: @order, id, tracker: @tracker, attempt: @attempt, seed: id }
 }
 
 internal fn Task.report(take self) -> Update {
@@ -95,17 +102,22 @@ data SentTask is Bytes {
 
 // Gives the task up, to go on a queue or to another process.
 pub fn Task.into_bytes(take self) -> List<u8> {
-  claim Task.from_bytes(result) is some(received) and identical(received, old self)
+  claim every run: RunNumber {
+    Task.from_bytes(result, run) is some(received)
+      and identical(received, Task { ..old self, seed: received.seed })
+  }
 
-  Task { order, id, tracker, attempt, children } = take self
+  Task { order, id, tracker, attempt, children, .. } = take self
   bytes.encode(SentTask { order, id, tracker, attempt, children })
 }
 
 // Returns none if the bytes aren't a task.
 //
-// If the same bytes are read twice, both copies give their nth child the same id. So they have to
-// spawn the same children in the same order, or one child's report can stand in for another's.
-pub fn Task.from_bytes(input: [u8]) -> Task? {
+// Draw the run number at random for each reading. It only affects the ids of the children that the
+// task spawns from now on, and keeps a crashed run's child from standing in for one of this run's.
+// Two readings with the same number give their nth child the same id, so a fixed number is only
+// safe if every run spawns the same children in the same order.
+pub fn Task.from_bytes(input: [u8], run: RunNumber) -> Task? {
   SentTask { order, id, tracker, attempt, children } = try bytes.try_decode<SentTask>(input)
-  Task { order, id, tracker, attempt, children }
+  Task { order, id, tracker, attempt, children, seed: ids.run_seed(id, run) }
 }

@@ -1,4 +1,4 @@
-import orderxor { Batch, Task, Worker }
+import orderxor { Batch, RunNumber, Task, Worker }
 
 pub const far_off = MonotonicTime.distant_future()
 
@@ -10,7 +10,6 @@ pub fn report(edit worker: Worker, take task: Task) -> Batch {
   worker.flush() else panic("a task was finished")
 }
 
-// The package can't be told which run this is yet.
-pub fn received(message: [u8], _run: u64) -> Task {
-  Task.from_bytes(message) else panic("it was a task")
+pub fn received(message: [u8], run: RunNumber) -> Task {
+  Task.from_bytes(message, run) else panic("it was a task")
 }

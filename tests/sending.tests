@@ -25,9 +25,9 @@ test "bytes that are cut short, or are something else, are refused" {
   var tracker = Tracker.new(2, 7), worker = Worker.new(tracker.add_worker())
   task = tracker.start(100, far_off).into_bytes()
   batch = report(edit worker, tracker.start(200, far_off)).to_bytes()
-  for size in 0..task.size { expect Task.from_bytes(task[..size]) is none }
+  for size in 0..task.size { expect Task.from_bytes(task[..size], 1) is none }
   for size in 0..batch.size { expect Batch.from_bytes(batch[..size]) is none }
-  expect Task.from_bytes(batch) is none and Batch.from_bytes(task) is none
+  expect Task.from_bytes(batch, 1) is none and Batch.from_bytes(task) is none
   expect WorkerId.from_bytes(task) is none
 }
 
