@@ -52,14 +52,15 @@ test "no change to one byte of a batch panics, or ends an order that it didn't r
 
 test "a task that's run twice doesn't stand in for one that hasn't run" {
   var tracker = Tracker.new(1, 7), worker = Worker.new(tracker.add_worker())
-  var parent = tracker.start(100, at(5))
+  var parent = tracker.start(100, at(30))
   twice = parent.spawn().into_bytes()
   last = parent.spawn()
   for task in take [parent, received(twice, 1), received(twice, 2), last] {
     expect tracker.apply(report(edit worker, task)).is_empty()
+    expect tracker.is_open(100)
   }
 
-  expect tracker.expire(at(6)) == [100]
+  expect tracker.expire(at(31)) == [100]
 }
 
 test "three reports of one task cancel its id, but the counts keep the order open" {
