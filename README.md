@@ -114,8 +114,8 @@ a shared Xeon, where some runs take twice as long.
 
 ## What's proved
 **Over a whole run.** core/proved.stet makes the real calls on a tracker and all of its tasks,
-workers and batches. These hold after any number of them, with batches arriving in any order and any
-number of times:
+workers and batches. These hold after any number of them, with tasks sent on as bytes and read with
+any run numbers, and batches arriving in any order and any number of times:
 - An order is never left open once all of its tasks have been reported, in batches that were
   applied.
 - Each attempt ends once. An order has completed, timed out or been abandoned exactly as often as it
@@ -141,6 +141,8 @@ an id, and only a batch that was really sent is skipped.
 - A batch stays seen until its own worker is removed. No worker id is issued twice, and a worker
   that was removed stays removed.
 - `spawn` gives a different id to each of the first 2^64 children that one run of a task spawns.
+- Two readings of the same bytes give their nth child the same id exactly when they have the same
+  run number. That other children of different runs differ rests on chance, and is only tested.
 - A worker adds each report to its own attempt's update, and has one update for each attempt. A
   flush hands them all over, under the next number.
 - Batches and worker ids read back from their bytes as they were. So does a task, with any run

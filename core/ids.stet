@@ -28,6 +28,16 @@ pub proof fn child_ids_differ(seed: u64, first: u64, second: u64) {
   mixing_loses_nothing(seed +% first *% golden, seed +% second *% golden)
 }
 
+// So can each step from a run's number.
+pub proof fn runs_differ(task: u64, first: u64, second: u64, number: u64) {
+  spec (a, b) = (run_seed(task, first), run_seed(task, second))
+
+  claim if first != second { child_id(a, number) != child_id(b, number) }
+
+  mixing_loses_nothing(mix(task) +% first, mix(task) +% second)
+  mixing_loses_nothing(a +% number *% golden, b +% number *% golden)
+}
+
 proof fn mixing_loses_nothing(m: u64, n: u64) {
   claim if m != n { mix(m) != mix(n) }
 

@@ -9,7 +9,7 @@ import ./entry
 import ./ids
 import ./owed as flow { Sent, is_awaited, owed }
 import ./tally { Tally }
-import ./task { Attempt, OrderId, Task, TrackerId, Update, total_for }
+import ./task { Attempt, OrderId, RunNumber, Task, TrackerId, Update, total_for }
 import ./tracker { BatchRefusal, StartRefusal, Tracker }
 import ./window { Sequence }
 import ./worker { Worker }
@@ -89,6 +89,31 @@ pub fn siblings_differ(edit earlier: Task, edit later: Task) -> Bool {
   first.id != second.id
 }
 
+// Two readings of a task give their nth child the same id exactly when they have the same number.
+pub fn runs_agree(
+  message: [u8],
+  first_run: RunNumber,
+  second_run: RunNumber,
+  earlier: Size,
+) -> Bool? {
+  claim (result is none) == (Task.from_bytes(message, first_run) is none)
+  claim if result is some(agree) { agree == (first_run == second_run) }
+
+  var first = try Task.from_bytes(message, first_run)
+  var second = try Task.from_bytes(message, second_run)
+  for _ in 0..earlier {
+    invariant first.children.balance == second.children.balance
+    invariant first.seed == ids.run_seed(first.id, first_run)
+    invariant second.seed == ids.run_seed(first.id, second_run)
+
+    _ = first.spawn()
+    _ = second.spawn()
+  }
+
+  proof ids.runs_differ(first.id, first_run, second_run, u64.wrap(first.children.balance +% 1))
+  first.spawn().id == second.spawn().id
+}
+
 pub fn Shop.new(capacity: Capacity, id: TrackerId) -> Shop {
   Shop { tracker: Tracker.new(capacity, id) }
 }
@@ -125,6 +150,18 @@ pub fn Shop.spawn(edit self, parent: Int) {
   }
 
   @tasks.push(child)
+}
+
+// The task travels as bytes, which are read once.
+pub fn Shop.send(edit self, position: Int, run: RunNumber) {
+  edit held = @tasks.get(position) else return
+  task = held.take() else return
+  held = Task.from_bytes(task.into_bytes(), run)
+  prove every attempt: Attempt {
+    owed(@tasks, @workers, @sent, attempt) == (old self).owes(attempt)
+  } by {
+    flow.a_task_gains(old @tasks, @tasks, @workers, @sent, position, tally.zero, attempt)
+  }
 }
 
 pub fn Shop.finish(edit self, position: Int, finisher: Int) {

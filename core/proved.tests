@@ -3,7 +3,9 @@ test "a shop's order completes at its last report, which isn't its last task's" 
   var shop = Shop.new(1, 7)
   shop.add_worker()
   shop.start(100, MonotonicTime.distant_future())
+  shop.send(0, 1)
   shop.spawn(0)
+  shop.send(0, 2)
   for task in 0..2 {
     shop.finish(task, 0)
     shop.flush(0)
