@@ -103,8 +103,10 @@ pub fn runs_agree(
   var second = try Task.from_bytes(message, second_run)
   for _ in 0..earlier {
     invariant first.children.balance == second.children.balance
+
+    // Each run keeps the seed that it was read with.
     invariant first.seed == ids.run_seed(first.id, first_run)
-    invariant second.seed == ids.run_seed(first.id, second_run)
+      and second.seed == ids.run_seed(first.id, second_run)
 
     _ = first.spawn()
     _ = second.spawn()
