@@ -172,6 +172,7 @@ tests/running_again.tests checks that with a fixed number, tasks that run again 
 never complete an order early, and that it does complete if each id is finished once.
 
 tests/memory.tests checks that an order takes six words, and that neither the tracker nor a worker
-grows with an order's tasks. Other tests cover damaged bytes, a restart, a million orders, that a
-worker's searches stay short, and that a task, a worker or a tracker can't be copied. The times
-above were measured by hand, and nothing checks them.
+grows with an order's tasks. Other tests cover damaged bytes, an earlier version's bytes, a restart
+and a million orders. They also check that a worker's searches stay short, that a task can't be read
+without a run number, and that a task, a worker or a tracker can't be copied. The times above were
+measured by hand, and nothing checks them.
