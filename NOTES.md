@@ -1,26 +1,11 @@
 # Notes
 
 ## Open questions about the spec
-- **What if batches arrive further out of order than the short window can remember?** The spec asks
-  for both a short window and any arrival order. A window that slides up to the newest batch would
-  have to throw away a late one that it had never seen. So ours waits at a worker's oldest missing
-  batch. One that's 64 or more ahead of that is refused as too early, and has to be offered again.
-- **What if an order is started again after it has ended?** A few words for each open order can't
-  remember every order that ever ended. So that's a new attempt, with an outcome of its own.
-  "Exactly once" holds for each attempt, and an order has one open attempt at most.
-- **Should the package guard against a reused id?** We leave that to the caller. A tracker that
-  restarts with its old id lets an old batch complete an unrelated order, and a worker that does so
-  loses batches as `:repeated`. Each could draw a random number of its own instead, but the package
-  would then need the Random port, and its bytes would change.
-- **Should a batch that hasn't been made yet be skippable?** We allow any number in the window, and
-  that batch is then refused as `:repeated`, so its orders time out. `skip_batch` could take a later
-  batch of that worker's as evidence, but then its last batch could never be skipped.
-- **Should the bytes have a checksum?** `from_bytes` only refuses bytes of the wrong shape, and
-  leaves other damage to the transport. One changed byte can renumber a batch, so that a good one is
-  refused as `:repeated`. A checksum would catch that, but would change the bytes.
+None.
 
 ## Rules that must always hold
-These hold for a caller who keeps the rules in README.md's "Using it".
+These hold for a caller who keeps the rules in README.md's "Using it", apart from the chance of
+about 1 in 2^64 that ids cancel.
 1. If each task's bytes are read once, an order completes exactly once, at its last report, whatever
    run numbers are given and whatever order the reports arrive in. It takes both a zero checksum and
    as many tasks finished as were created.
@@ -28,6 +13,7 @@ These hold for a caller who keeps the rules in README.md's "Using it".
    however often tasks are delivered and whatever each run spawns. A task is done when one of its
    runs has been reported, and all of that run's children are done.
 3. Each attempt ends once: it completes, times out or is abandoned, and is never heard of again.
+   "Exactly once" holds for each attempt, and starting an order that has ended is a new attempt.
 4. A repeated batch has no effect, and a new batch is never taken for a repeat.
 5. Reports from an attempt that has ended never affect its retry, or any other order.
 6. An open order times out when its deadline has passed, and never before.
@@ -44,6 +30,7 @@ These hold for a caller who keeps the rules in README.md's "Using it".
 - A tracker isn't saved. After a restart, its open orders have to be started again on a tracker with
   a new id. The old one's batches are then refused as `:unknown_worker`, and its tasks as
   `ForeignTask`.
-- A batch that was skipped is refused as `:repeated` if it turns up after all.
+- Any number in a worker's window may be skipped, even that of a batch that hasn't been made yet. A
+  batch that was skipped is refused as `:repeated` if it turns up after all.
 - A task that's refused as a `ForeignTask` is still used up, so it can't then be offered to another
   tracker's worker.

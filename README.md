@@ -64,6 +64,9 @@ number, as the next section explains.
 - **Never reuse an id.** A second Worker with the same id has its batches refused as `:repeated`,
   until it passes the first one's count. A tracker with an earlier one's id accepts that one's
   batches, which can complete the wrong order.
+- **Deliver tasks and batches undamaged.** Their bytes have no checksum, and `from_bytes` only
+  refuses bytes of the wrong shape. One changed byte can renumber a batch, so that a good one is
+  refused as `:repeated`.
 
 ## Reading a task from bytes
 A queue may deliver a task again, as it does when a worker crashes. So each reading takes a run
@@ -166,7 +169,8 @@ skipped batches, timeouts, retries, workers that come and go, and up to 4,200 op
 
 tests/redelivery.tests runs an order beside a model of which tasks are done. If each reading has its
 own number, the order only completes when its first task is done, however often tasks are delivered
-and whatever they spawn. If each message is read once, it completes at its last report and no sooner.
+and whatever they spawn. If each task's bytes are read once, it completes at its last report and no
+sooner.
 
 tests/running_again.tests checks that with a fixed number, tasks that run again in the same way
 never complete an order early, and that it does complete if each id is finished once.
