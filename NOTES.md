@@ -34,3 +34,5 @@ about 1 in 2^64 that ids cancel.
   batch that was skipped is refused as `:repeated` if it turns up after all.
 - A task that's refused as a `ForeignTask` is still used up, so it can't then be offered to another
   tracker's worker.
+- No run number gives the ids that versions without run numbers gave. So a task that crashes under
+  one of those, and runs again under this one, counts as a different run even with a fixed number.

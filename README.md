@@ -53,8 +53,8 @@ it with `stet build demo/main.stet -o tmp/demo`.
 
 The package has no ports, so the queues, threads and clock are yours. Workers share nothing with the
 tracker or each other. To send a value to another process, use `task.into_bytes()`,
-`batch.to_bytes()` or `worker.id.to_bytes()`, and its type's `from_bytes`. A task's also needs a run
-number, as the next section explains.
+`batch.to_bytes()` or `worker.id.to_bytes()`, and its type's `from_bytes`. Reading a task also takes
+a run number, as the next section explains.
 
 - **Keep a batch until it's applied, or refused as `:repeated` or `:unknown_worker`.** Sending it
   again is always safe. `:too_early` means that it's 64 or more ahead of a missing batch from the
