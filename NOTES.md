@@ -4,8 +4,9 @@
 None.
 
 ## Rules that must always hold
-These hold for a caller who keeps the rules in README.md's "Using it", apart from the chance of
-about 1 in 2^64 that ids cancel.
+These hold for a caller who keeps the rules in README.md, apart from the chance of about 1 in 2^64
+that ids cancel. A restore undoes all that the tracker did after the save, so in rules 1 to 6, an
+ending or a batch that was undone doesn't count.
 1. If each task's bytes are read once, an order completes exactly once, at its last report, whatever
    run numbers are given and whatever order the reports arrive in. It takes both a zero checksum and
    as many tasks finished as were created.
@@ -18,6 +19,15 @@ about 1 in 2^64 that ids cancel.
 5. Reports from an attempt that has ended never affect its retry, or any other order.
 6. An open order times out when its deadline has passed, and never before.
 7. An order takes a fixed few words, however many tasks it has.
+8. A tracker that's saved and restored, with nothing between, completes, times out and refuses
+   exactly as if it had never stopped, apart from the clock's shift.
+9. After any restore, each batch counts once however often it's resent, and a saved order whose
+   reports all come from known workers completes at the last one.
+10. With rising restart numbers, a lost attempt's reports never affect any order, and no worker id
+    is issued twice, however much happened after the save and however often it's restored.
+11. Bytes that aren't a whole, undamaged save are refused as such, whatever the restart number, and
+    never cause a panic.
+12. A save takes at most 64 bytes for each open order and each worker, and 256 more.
 
 ## Other rules that a user would notice
 - An order is still on time at its deadline exactly. One whose deadline is `distant_future()` never
@@ -27,9 +37,11 @@ about 1 in 2^64 that ids cancel.
 - A full tracker refuses a new order. It never grows, and never drops an open order to make room.
 - A tracker's capacity is from 1 to 2^32 - 1, since slots are numbered in 32 bits.
 - A worker has to be flushed before it has 2^32 updates pending, or `finish` panics.
-- A tracker isn't saved. After a restart, its open orders have to be started again on a tracker with
-  a new id. The old one's batches are then refused as `:unknown_worker`, and its tasks as
-  `ForeignTask`.
+- After a restart with no save, the open orders have to be started again on a tracker with a new id.
+  The old one's batches are then refused as `:unknown_worker`, and its tasks as `ForeignTask`.
+- A deadline that a restore stops at the clock's far end is `distant_future()`. So that order never
+  times out, even after a later restore to an earlier time.
+- `expire` lists its orders in no particular order, and a restore may change that order.
 - Any number in a worker's window may be skipped, even that of a batch that hasn't been made yet. A
   batch that was skipped is refused as `:repeated` if it turns up after all.
 - A task that's refused as a `ForeignTask` is still used up, so it can't then be offered to another
