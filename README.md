@@ -49,6 +49,7 @@ it with `stet build demo/main.stet -o tmp/demo`.
 | `tracker.abandon(order)` | Ends an attempt early. If it returns true, the order was still open, and can be retried. |
 | `tracker.skip_batch(worker_id, sequence)` | Gives up on a batch that's lost for good. Its orders will time out. |
 | `tracker.add_worker()`, `tracker.remove_worker(id)` | Issue an id for one Worker, and forget it. A worker that restarts needs a new id. |
+| `tracker.workers()` | Lists the known workers in the order they were added, each with its `id` and its `oldest_missing` batch, the oldest that's neither applied nor skipped. |
 | `tracker.is_open(order)`, `tracker.open_orders()` | Say which orders are open, and how many. |
 
 The package has no ports, so the queues, threads and clock are yours. Workers share nothing with the

@@ -22,6 +22,7 @@ pub type Worker = worker.Worker
 pub type Batch = worker.Batch
 
 pub type Capacity = directory.Capacity
+pub type KnownWorker = tracker.KnownWorker
 pub type OrderId = task.OrderId
 pub type RunNumber = task.RunNumber
 pub type Sequence = window.Sequence

@@ -76,6 +76,9 @@ pub BatchRefusal is Shown {
   }
 }
 
+// A worker, and its oldest batch that's neither applied nor skipped.
+pub data KnownWorker { id: WorkerId, oldest_missing: Sequence }
+
 // Makes a tracker with room for this many open orders, and allocates all of that room.
 //
 // Choose the id at random. It keeps out tasks and batches that are left over from an earlier
@@ -185,6 +188,23 @@ pub fn Tracker.remove_worker(edit self, worker: WorkerId) -> Bool {
   }
 
   worker.tracker == @id and @windows.swap_remove(worker.number) is not none
+}
+
+// Lists the workers that the tracker knows, in the order they were added. At a save, it says which
+// batches can be thrown away once the save is stored. After a restore, it says where to resend
+// from.
+pub fn Tracker.workers(self) -> List<KnownWorker> {
+  claim every worker: WorkerId { @knows(worker) == result.any(known => known.id == worker) }
+  claim every known in result { @is_oldest_missing(known.id, known.oldest_missing) }
+  claim every at in 1..result.size { result[at - 1].id.number < result[at].id.number }
+
+  // A removal reorders the map, but a later worker always has a higher number.
+  var listed = @windows.map((number, seen) => {
+    KnownWorker { id: WorkerId.new(@id, number), oldest_missing: seen.oldest_missing }
+  })
+
+  listed.sort_by_int(known => known.id.number)
+  listed
 }
 
 // Counts a batch's reports, and returns the orders that they complete. Reports from attempts that
@@ -347,9 +367,12 @@ spec fn Tracker.explains(
     :too_early(missing) => @knows(worker)
       and sequence >= missing + 64
       and not @has_seen(worker, sequence)
-      and not @has_seen(worker, missing)
-      and every earlier in 0..missing { @has_seen(worker, earlier) }
+      and @is_oldest_missing(worker, missing)
   }
+}
+
+spec fn Tracker.is_oldest_missing(self, worker: WorkerId, missing: Sequence) -> Bool {
+  not @has_seen(worker, missing) and every earlier in 0..missing { @has_seen(worker, earlier) }
 }
 
 // This one batch has been marked as seen, and no other.

@@ -53,3 +53,13 @@ test "another tracker's worker can't be used to remove ours" {
   expect not tracker.remove_worker(other.add_worker())
   expect tracker.remove_worker(ours)
 }
+
+test "workers are listed in the order they were added, whichever is removed" {
+  var tracker = Tracker.new(1, 7)
+  expect tracker.workers().is_empty()
+
+  var ids = List.filled_by(4, _ => tracker.add_worker())
+  expect tracker.remove_worker(ids.remove(each(0..4)))
+  ids.push(tracker.add_worker())
+  expect tracker.workers().map(known => known.id) == ids
+}

@@ -1,7 +1,7 @@
 // Runs the package beside a plain model, which has no checksums, slots or windows. It lists every
 // unreported task and every batch that has arrived, and numbers tasks and batches for itself.
 
-import orderxor { Batch, BatchRefusal, Task, Tracker, Worker }
+import orderxor { Batch, BatchRefusal, KnownWorker, Task, Tracker, Worker }
 import random
 import ./helpers { at, far_off }
 
@@ -73,6 +73,18 @@ fn World.step(edit self, step: Step) {
   }
 
   @compare_open_orders()
+  @compare_workers()
+}
+
+fn World.compare_workers(self) {
+  var expected = List<KnownWorker>()
+  for desk in @desks {
+    if not desk.is_removed {
+      expected.push(KnownWorker { id: desk.worker.id, oldest_missing: desk.oldest_missing() })
+    }
+  }
+
+  expect @tracker.workers() == expected
 }
 
 fn World.compare_open_orders(self) {
