@@ -66,6 +66,44 @@ pub fn Directory.new(capacity: Capacity, salt: u64) -> Directory {
   }
 }
 
+// Makes a directory in which each slot has the order that's given for it, if any. As in a new one,
+// the lowest vacant slot is used first.
+pub fn Directory.holding(held: [OrderId?], salt: u64) -> Directory {
+  proved require 1 <= held.size <= end_of_chain
+  proved require every slot, order in held { order is none or not held[..slot].has(order) }
+  claim result.capacity() == held.size and result.size == held.count(order => order is not none)
+  claim every slot, order in held { result.order_in(slot) == order }
+
+  var heads = List.filled(held.size, end_of_chain), next = List.filled(held.size, end_of_chain)
+  var first_vacant = end_of_chain, size: u32 = 0
+  spec var slots = SpecMap<OrderId, u32>()
+  spec places = range_list(0, held.size).map(slot => Place {
+    chain: if held[slot] is some(order) { bucket_of(order, salt, held.size) } else { vacant_chain },
+    height: held.size - slot,
+  })
+
+  for slot in reverse 0..held.size {
+    if held[slot] is some(order) {
+      next[slot] = replace(edit heads[bucket_of(order, salt, held.size)], u32(slot))
+      size += 1
+      spec slots = slots.with_entry(order, u32(slot))
+    } else {
+      next[slot] = replace(edit first_vacant, u32(slot))
+    }
+  }
+
+  Directory {
+    salt,
+    heads,
+    orders: held.map(order => order else 0),
+    next,
+    first_vacant,
+    size,
+    slots: proof_only(slots),
+    places: proof_only(places),
+  }
+}
+
 pub fn Directory.find(self, order: OrderId) -> u32? {
   claim result == @slot_of(order)
 

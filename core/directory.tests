@@ -7,9 +7,8 @@ test "the smallest and largest ids are like any other" {
 }
 
 // Each step adds an order if it's absent, and removes it otherwise.
-test "a directory agrees with a Map" (salt: u64, room: u8, steps: List<u8>) {
-  capacity = Int(room) % 9 + 1
-  var directory = Directory.new(capacity, salt), model = Map<u64, u32>()
+fn compare(edit directory: Directory, edit model: Map<u64, u32>, steps: [u8]) {
+  capacity = directory.orders.size
   for step in steps {
     order = u64(step % 12)
     if model.swap_remove(order) is some(slot) {
@@ -24,6 +23,33 @@ test "a directory agrees with a Map" (salt: u64, room: u8, steps: List<u8>) {
     expect directory.size == model.size
     for other in 0..12 { expect directory.find(u64(other)) == model.get(u64(other)) }
   }
+}
+
+test "a directory agrees with a Map" (salt: u64, room: u8, steps: List<u8>) {
+  var directory = Directory.new(Int(room) % 9 + 1, salt), model = Map<u64, u32>()
+  compare(edit directory, edit model, steps)
+}
+
+test "a directory that's rebuilt from its slots carries on" (
+  salt: u64,
+  room: u8,
+  before: List<u8>,
+  after: List<u8>,
+) {
+  capacity = Int(room) % 9 + 1
+  var directory = Directory.new(capacity, salt), model = Map<u64, u32>()
+  compare(edit directory, edit model, before)
+
+  var held: List<u64?> = List.filled(capacity, none)
+  for order, slot in model { held[slot] = order }
+  directory = Directory.holding(held, salt)
+  compare(edit directory, edit model, after)
+}
+
+test "a rebuilt directory fills its gaps from the lowest" {
+  var directory = Directory.holding([none, some(5), none, some(0), none], 7)
+  expect directory.add(1) == 0 and directory.add(2) == 2 and directory.add(3) == 4
+  expect directory.add(4) is none
 }
 
 test "ids that differ only in their high bits don't share a chain" {
