@@ -2,6 +2,7 @@
 
 import ./directory { Capacity }
 import ./entry { Entry, settles }
+import ./restarts { Restart, numbers_through }
 import ./slots { Slots, lookahead }
 import ./tally { Tally }
 import ./task { Attempt, OrderId, Serial, Task, TrackerId, Update, total_for }
@@ -10,6 +11,7 @@ import ./worker { Batch, WorkerId }
 
 pub unique type Tracker {
   internal readonly id: TrackerId,
+  internal readonly restart: Restart,
   slots: Slots,
   internal readonly next_serial: Serial,
   windows: Map<Int, Window>,  // By worker number.
@@ -25,6 +27,9 @@ pub unique type Tracker {
   }
   // Together with start's claim, this means that no two attempts have the same serial number.
   claim every pub method { @next_serial >= old @next_serial }
+  // Its attempts and workers have numbers that are below any later restart's.
+  claim @next_serial - 1 <= numbers_through(@restart) and @next_worker <= numbers_through(@restart)
+  claim every pub method { @restart == old @restart }
   // The tracker never grows.
   claim every pub method { @capacity() == old @capacity() and @id == old @id }
   claim every pub method except [start, expire, abandon, apply] {
@@ -88,7 +93,8 @@ pub fn Tracker.new(capacity: Capacity, id: TrackerId) -> Tracker {
   claim every order: OrderId { result.attempt_at(order) is none }
   claim every worker: WorkerId { not result.knows(worker) }
 
-  Tracker { id, slots: Slots.new(capacity, id), next_serial: 1, windows: Map(), next_worker: 0 }
+  slots = Slots.new(capacity, id)
+  Tracker { id, restart: 0, slots, next_serial: 1, windows: Map(), next_worker: 0 }
 }
 
 pub fn Tracker.open_orders(self) -> Size { @slots.directory.size }
@@ -126,11 +132,14 @@ pub fn Tracker.start(edit self, order: OrderId, deadline: MonotonicTime) -> Task
 
   if @is_open(order) { fail :already_open }
   slot = @slots.directory.add(order) else fail :full
+  if @next_serial > u64(numbers_through(@restart)) {
+    panic("a tracker is restarted before it runs out of numbers for attempts")
+  }
 
   first = task.root(@id, order, Attempt { serial: @next_serial, slot })
   @slots.entries[slot] = Entry { serial: @next_serial, tally: tally.created(first.id) }
   @slots.deadlines.set(slot, deadline)
-  @next_serial = @next_serial.checked_add(1) else panic("a tracker starts under 2^64 attempts")
+  @next_serial += 1
   first
 }
 
@@ -173,9 +182,13 @@ pub fn Tracker.add_worker(edit self) -> WorkerId {
     other == result or @window_of(other) == (old self).window_of(other)
   }
 
+  if @next_worker == numbers_through(@restart) {
+    panic("a tracker is restarted before it runs out of numbers for workers")
+  }
+
   worker = WorkerId.new(@id, @next_worker)
   @windows[worker.number] = Window.new()
-  @next_worker = @next_worker.checked_add(1) else panic("a tracker adds under 2^63 workers")
+  @next_worker += 1
   worker
 }
 
