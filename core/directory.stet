@@ -123,6 +123,14 @@ pub fn Directory.find(self, order: OrderId) -> u32? {
   none
 }
 
+// Returns the order in a slot that's in use.
+pub fn Directory.order_at(self, slot: u32) -> OrderId {
+  proved require @order_in(slot) is not none
+  claim result == @order_in(slot)
+
+  @orders[slot]
+}
+
 // Adds an order that isn't there yet. Returns its slot, or none if they're all taken.
 pub fn Directory.add(edit self, order: OrderId) -> u32? {
   proved require @slot_of(order) is none

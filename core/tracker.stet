@@ -3,6 +3,7 @@
 import ./directory { Capacity }
 import ./entry { Entry, settles }
 import ./restarts { Restart, numbers_through }
+import ./save { Save, SavedOrder }
 import ./slots { Slots, lookahead }
 import ./tally { Tally }
 import ./task { Attempt, OrderId, Serial, Task, TrackerId, Update, total_for }
@@ -95,6 +96,22 @@ pub fn Tracker.new(capacity: Capacity, id: TrackerId) -> Tracker {
 
   slots = Slots.new(capacity, id)
   Tracker { id, restart: 0, slots, next_serial: 1, windows: Map(), next_worker: 0 }
+}
+
+// Returns the tracker as bytes, for `restore`. Storing them is up to the caller.
+pub fn Tracker.save(self, now: MonotonicTime) -> List<u8> { @snapshot(now).to_bytes() }
+
+fn Tracker.snapshot(self, now: MonotonicTime) -> Save {
+  var orders = List<SavedOrder>()
+  orders.reserve(@open_orders())
+  for slot, held in @slots.entries {
+    if held != entry.vacant {
+      order = @slots.directory.order_at(u32(slot))
+      orders.push(SavedOrder.new(order, u32(slot), held, @slots.deadlines.slots[slot], now))
+    }
+  }
+
+  Save { id: @id, capacity: @slots.entries.size, restart: @restart, orders, windows: @windows }
 }
 
 pub fn Tracker.open_orders(self) -> Size { @slots.directory.size }

@@ -3,6 +3,8 @@
 // The window starts at the oldest missing batch, and only moves when that one arrives. If it
 // followed the newest batch instead, it would forget whether a late one was a repeat.
 
+import bytes { Bytes }
+
 pub const width = 64
 
 // A worker numbers its batches from 0.
@@ -13,6 +15,8 @@ pub type Arrival = fresh | repeated | too_early
 // Every batch before oldest_missing has arrived. Bit i of arrived is for batch oldest_missing + i.
 pub type Window { pub readonly oldest_missing: Sequence = 0, arrived: u64 = 0 }
   where (arrived & 1) == 0
+
+pub Window is Bytes
 
 pub fn Window.new() -> Window {
   claim every sequence: Sequence { not result.has(sequence) }
