@@ -3,7 +3,7 @@
 //
 // A Tracker starts an order and returns its first Task. A Task may spawn more. Workers finish
 // tasks, and merge their reports into Batches. The Tracker applies those, and returns the orders
-// that they complete. It also says which orders have timed out.
+// that they complete. It also says which orders have timed out, and can be saved and restored.
 
 pub module
 
@@ -31,4 +31,5 @@ pub type WorkerId = worker.WorkerId
 
 pub type BatchRefusal = tracker.BatchRefusal
 pub type ForeignTask = worker.ForeignTask
+pub type RestoreRefusal = tracker.RestoreRefusal
 pub type StartRefusal = tracker.StartRefusal

@@ -5,7 +5,8 @@ import ./deadlines { no_deadline }
 import ./directory { Capacity }
 import ./entry { Entry }
 import ./envelope
-import ./restarts { Restart }
+import ./restarts { Restart, numbers_through }
+import ./tally { Tally }
 import ./task { OrderId, Serial, TrackerId }
 import ./window { Window }
 
@@ -47,4 +48,34 @@ pub fn SavedOrder.new(
   }
 }
 
+pub fn SavedOrder.entry(self) -> Entry {
+  Entry { serial: @serial, tally: Tally { checksum: @checksum, balance: @balance } }
+}
+
+// Adding to a time stops at either end of the clock's range.
+pub fn SavedOrder.deadline(self, now: MonotonicTime) -> MonotonicTime {
+  if @time_left is some(left) { now + left } else { no_deadline }
+}
+
 pub fn Save.to_bytes(self) -> List<u8> { envelope.wrap(bytes.encode(self)) }
+
+// Returns none unless the bytes are a whole, undamaged save.
+pub fn Save.from_bytes(input: [u8]) -> Save? {
+  save = try bytes.try_decode<Save>(try envelope.unwrap(input))
+  if save.is_possible() { save } else { none }
+}
+
+// Whether a tracker could have had these orders and workers. A checksum can't say that, since
+// anyone can work one out.
+fn Save.is_possible(self) -> Bool {
+  var seen = Set<OrderId>(), lowest_slot = 0
+  for saved in @orders {
+    if not (lowest_slot <= saved.slot < @capacity) or seen.has(saved.order) { return false }
+    if saved.serial > u64(numbers_through(@restart)) { return false }
+    if saved.entry().tally.is_settled() { return false }
+    seen.add(saved.order)
+    lowest_slot = Int(saved.slot) + 1
+  }
+
+  @windows.all((number, _) => number < numbers_through(@restart))
+}

@@ -6,6 +6,7 @@
 import ./deadlines { Deadlines, no_deadline }
 import ./directory { Capacity, Directory }
 import ./entry { Entry }
+import ./save { Save }
 import ./task { OrderId }
 
 // With a million orders, most of the time goes to cache misses. So a loop asks for memory this many
@@ -23,6 +24,19 @@ pub fn Slots.new(capacity: Capacity, salt: u64) -> Slots {
     entries: List.filled(capacity, entry.vacant),
     deadlines: Deadlines.new(capacity),
   }
+}
+
+// Puts each saved order back in its slot, with the time that it had left counted from now.
+pub fn Slots.restore(save: Save, now: MonotonicTime) -> Slots {
+  var held: List<OrderId?> = List.filled(save.capacity, none)
+  var entries = List.filled(save.capacity, entry.vacant), deadlines = Deadlines.new(save.capacity)
+  for saved in save.orders {
+    held[saved.slot] = saved.order
+    entries[saved.slot] = saved.entry()
+    deadlines.set(saved.slot, saved.deadline(now))
+  }
+
+  Slots { directory: Directory.holding(held, save.id), entries, deadlines }
 }
 
 // Returns the orders that had these slots.

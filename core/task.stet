@@ -7,7 +7,7 @@ import ./tally { Tally }
 // The caller's own number for an order. Any value will do.
 pub type OrderId = u64
 
-// Tells a tracker from every other, including the one that ran before a restart.
+// Tells a tracker from every other. A restored tracker has the id of the one that was saved.
 pub type TrackerId = u64
 
 // Tells one reading of a task's bytes from another. Any value will do.

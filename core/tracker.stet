@@ -2,7 +2,7 @@
 
 import ./directory { Capacity }
 import ./entry { Entry, settles }
-import ./restarts { Restart, numbers_through }
+import ./restarts { Restart, numbers_before, numbers_through }
 import ./save { Save, SavedOrder }
 import ./slots { Slots, lookahead }
 import ./tally { Tally }
@@ -82,6 +82,18 @@ pub BatchRefusal is Shown {
   }
 }
 
+// The restart number is only looked at if the bytes are a save.
+pub type RestoreRefusal = not_a_save | bad_restart_number
+
+pub RestoreRefusal is Shown {
+  fn text(self) -> Text {
+    match self {
+      :not_a_save => "the bytes aren't a whole, undamaged save of a tracker"
+      :bad_restart_number => "the restart number has to be above the save's, and 1,000,000 at most"
+    }
+  }
+}
+
 // A worker, and its oldest batch that's neither applied nor skipped.
 pub data KnownWorker { id: WorkerId, oldest_missing: Sequence }
 
@@ -100,6 +112,28 @@ pub fn Tracker.new(capacity: Capacity, id: TrackerId) -> Tracker {
 
 // Returns the tracker as bytes, for `restore`. Storing them is up to the caller.
 pub fn Tracker.save(self, now: MonotonicTime) -> List<u8> { @snapshot(now).to_bytes() }
+
+// Makes a tracker that carries on from a save, and allocates all of its room. Each order has the
+// time left that it had at the save, counted from now.
+//
+// Stop the old tracker first. The restart number is from 1 to 1,000,000, and has to be higher at
+// every restore, even of the same save or an older one. Otherwise an attempt that was lost in the
+// crash can be taken for a new one, and complete the wrong order.
+pub fn Tracker.restore(input: [u8], now: MonotonicTime, restart_number: Int) -> Tracker
+    fails RestoreRefusal {
+  saved = Save.from_bytes(input) else fail :not_a_save
+  restart = Restart.of(restart_number) else fail :bad_restart_number
+  if restart <= saved.restart { fail :bad_restart_number }
+
+  Tracker {
+    id: saved.id,
+    restart,
+    slots: Slots.restore(saved, now),
+    next_serial: u64(numbers_before(restart)) + 1,
+    windows: saved.windows,
+    next_worker: numbers_before(restart),
+  }
+}
 
 fn Tracker.snapshot(self, now: MonotonicTime) -> Save {
   var orders = List<SavedOrder>()

@@ -57,7 +57,7 @@ pub unique type Worker {
   claim every pub method { @id == old @id }
   claim every pub method except [flush] { @next_sequence == old @next_sequence }
 
-// The task came from another tracker than the worker did, such as the one before a restart.
+// The task came from another tracker than the worker did, such as an earlier one that wasn't saved.
 pub data ForeignTask {}
 
 pub ForeignTask is Shown {
