@@ -24,3 +24,25 @@ fn fullest_window() -> Window {
   fields = WindowFields { oldest_missing: Int.max_value(), arrived: u64.max_value() - 1 }
   bytes.try_decode<Window>(bytes.encode(fields)) else panic("those are a window's fields")
 }
+
+type Fault = slot_twice | slot_too_high | order_twice | complete | later_attempt | later_worker
+
+test "a save that no tracker could have written is refused, though its checksum is right" {
+  end = numbers_through(1)
+  first = SavedOrder { order: 100, slot: 0, serial: 1, checksum: 0, balance: 1, time_left: 5s }
+  second = SavedOrder { ..first, order: 101, slot: 2, serial: u64(end) }
+  windows = Map.of_pairs([(end - 1, Window.new())])
+  var save = Save { id: 7, capacity: 3, restart: 1, orders: [first, second], windows }
+  expect Save.from_bytes(save.to_bytes()) == save
+
+  match each(Fault.all) {
+    :slot_twice => save.orders[1].slot = 0
+    :slot_too_high => save.orders[1].slot = 3
+    :order_twice => save.orders[1].order = 100
+    :complete => save.orders[1].balance = 0
+    :later_attempt => save.orders[1].serial += 1
+    :later_worker => save.windows[end] = Window.new()
+  }
+
+  expect Save.from_bytes(save.to_bytes()) is none
+}

@@ -1,8 +1,9 @@
-// Tasks and batches can be on a queue during an upgrade, so their bytes and ids mustn't change.
+// Tasks and batches can be on a queue during an upgrade, so their bytes and ids mustn't change. And
+// the version after an upgrade has to restore what the one before it saved.
 
 import codec
 import orderxor { Batch, Tracker, Worker }
-import ./helpers { at, received, report }
+import ./helpers { at, far_off, received, report }
 
 fn from_hex(text: Str) -> List<u8> { codec.from_hex(text) else panic("it was hex") }
 
@@ -68,4 +69,30 @@ test "a run that crashed under an earlier version doesn't stand in for a new one
 test "a fixed number gives the same ids in every version" {
   var parent = received(parent_bytes, 9)
   expect parent.spawn().id == 8_490_813_621_689_445_450
+}
+
+// The first version with saves wrote this, in restart 5 of tracker 7. Order 100 has 20 seconds left
+// and order 101 has no deadline. There are two workers, and the first one's batch 2 was skipped.
+const save_bytes = from_hex(
+  "5f000000000000000ca5097582d3cc9885d85db2a491a570ef7df307a206710ab416e437bb63"
+    + "9d7b87ab01010018641b002d31011f4fbd0a4c1f893b86011f0100000000100040011865e01f"
+    + "52ee8682dd252a14030564008237b820fd00041f00000000001000408237b820fd0000"
+)
+
+test "an earlier version's save is restored" {
+  expect Tracker.restore(save_bytes, at(0), 5) fails :bad_restart_number
+
+  var tracker = Tracker.restore(save_bytes, at(0), 6)
+  [first, second] = tracker.workers() else panic("there were two workers")
+  expect tracker.skip_batch(first.id, 2) fails :repeated
+  expect tracker.expire(at(20)).is_empty()
+  if each(true, false) {
+    var worker = Worker.new(second.id)
+    expect tracker.apply(Batch.from_bytes(batch_bytes) else panic("it was a batch")).is_empty()
+    expect tracker.apply(report(edit worker, received(parent_bytes, 9))) == [100]
+  } else {
+    expect tracker.expire(at(20) + 1us) == [100]
+  }
+
+  expect tracker.expire(far_off).is_empty() and tracker.is_open(101)
 }
