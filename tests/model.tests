@@ -5,7 +5,7 @@ import orderxor { Batch, BatchRefusal, KnownWorker, Task, Tracker, Worker }
 import random
 import ./helpers { at, far_off }
 
-data OpenOrder { deadline: Int, unreported: Set<Int> }
+data OpenOrder { first_task: Int, deadline: Int, unreported: Set<Int> }
 data Sent { batch: Batch, worker: Int, number: Int, tasks: Set<Int> }
 type Running { task: Task, number: Int, first_of_attempt: Int }
 
@@ -14,10 +14,18 @@ type Desk {
   finished: Set<Int> = Set(),
   attempts: Set<Int> = Set(),  // Those that the finished tasks belong to.
   sent: Int = 0,
+  heard: Heard = Heard {},
+}
+
+// What the tracker should know of a worker.
+data Heard {
   arrived: Set<Int> = Set(),  // The batches that were applied or skipped.
   skipped: Set<Int> = Set(),
-  is_removed: Bool = false,
+  is_known: Bool = true,
 }
+
+// A save, and all that the model takes it to hold.
+data Saved { bytes: List<u8>, now: Int, open: Map<u64, OpenOrder>, heard: List<Heard> }
 
 type World {
   capacity: Int,
@@ -27,12 +35,13 @@ type World {
   running: List<Running> = [],
   sent: List<Sent> = [],
   open: Map<u64, OpenOrder> = Map(),
-  current_attempts: Map<u64, Int> = Map(),  // The first task of each order's latest attempt.
+  saves: List<Saved> = [],
+  restart: Int = 0,
   task_count: Int = 0,
   now: Int = 0,
 }
 
-// Each number picks one of the orders, tasks, workers or batches that there are.
+// Each number picks one of the orders, tasks, workers, batches or saves that there are.
 type Step =
   | start(u8, u8)
   | spawn(u8)
@@ -44,6 +53,8 @@ type Step =
   | skip(u8, u8)
   | add_worker
   | remove_worker(u8)
+  | save
+  | restore(u8, u8)
 
 // It begins with two workers, and has two more orders than there's room for.
 fn World.new(id: u64, capacity: Int) -> World {
@@ -70,6 +81,10 @@ fn World.step(edit self, step: Step) {
     }
     :add_worker => @add_worker()
     :remove_worker(worker) => @remove_worker(Int(worker) % @desks.size)
+    :save => @save()
+    :restore(save, time) => if @saves.size > 0 {
+      @restore(@saves.size - 1 - Int(save) % @saves.size, time)
+    }
   }
 
   @compare_open_orders()
@@ -79,7 +94,7 @@ fn World.step(edit self, step: Step) {
 fn World.compare_workers(self) {
   var expected = List<KnownWorker>()
   for desk in @desks {
-    if not desk.is_removed {
+    if desk.heard.is_known {
       expected.push(KnownWorker { id: desk.worker.id, oldest_missing: desk.oldest_missing() })
     }
   }
@@ -106,8 +121,7 @@ fn World.start(edit self, order: u64, deadline: Int) {
       first_of_attempt: number,
     })
 
-    @open[order] = OpenOrder { deadline, unreported: Set.of([number]) }
-    @current_attempts[order] = number
+    @open[order] = OpenOrder { first_task: number, deadline, unreported: Set.of([number]) }
   }
 }
 
@@ -115,12 +129,17 @@ fn World.spawn(edit self, parent: Int) {
   @task_count += 1
   task = @running[parent].task.spawn()
   first_of_attempt = @running[parent].first_of_attempt
-  if @current_attempts.get(task.order) == first_of_attempt
-      and edit @open.get(task.order) is some(order) {
-    order.unreported.add(@task_count)
-  }
+  child = Running { task, number: @task_count, first_of_attempt }
 
-  @running.push(Running { task, number: @task_count, first_of_attempt })
+  // The attempt waits for the child even if it's restored from an earlier save.
+  await_report(edit @open, child)
+  for edit saved in @saves { await_report(edit saved.open, child) }
+  @running.push(child)
+}
+
+fn await_report(edit open: Map<u64, OpenOrder>, child: Running) {
+  edit order = open.get(child.task.order) else return
+  if order.first_task == child.first_of_attempt { order.unreported.add(child.number) }
 }
 
 fn World.finish(edit self, position: Int, worker: Int) {
@@ -144,13 +163,13 @@ fn World.flush(edit self, worker: Int) {
 
 fn Desk.oldest_missing(self) -> Int {
   var missing = 0
-  while @arrived.has(missing) { missing += 1 }
+  while @heard.arrived.has(missing) { missing += 1 }
   missing
 }
 
 fn Desk.refusal(self, number: Int) -> BatchRefusal? {
-  if @is_removed { return :unknown_worker }
-  if @arrived.has(number) { return :repeated }
+  if not @heard.is_known { return :unknown_worker }
+  if @heard.arrived.has(number) { return :repeated }
   missing = @oldest_missing()
   if number >= missing + 64 { :too_early(missing) } else { none }
 }
@@ -164,7 +183,7 @@ fn World.deliver(edit self, position: Int) {
   }
 
   expect expected is none
-  @desks[sent.worker].arrived.add(sent.number)
+  @desks[sent.worker].heard.arrived.add(sent.number)
   for _, edit order in @open { order.unreported.retain(task => not sent.tasks.has(task)) }
   expect completed.sorted() == @end_orders(order => order.unreported.is_empty())
 }
@@ -178,8 +197,8 @@ fn World.skip(edit self, worker: Int, number: Int) {
   }
 
   expect expected is none
-  desk.arrived.add(number)
-  desk.skipped.add(number)
+  desk.heard.arrived.add(number)
+  desk.heard.skipped.add(number)
 }
 
 fn World.add_worker(edit self) {
@@ -191,8 +210,27 @@ fn World.add_worker(edit self) {
 // The worker isn't told, and goes on finishing tasks and sending batches.
 fn World.remove_worker(edit self, worker: Int) {
   edit desk = @desks[worker]
-  expect @tracker.remove_worker(desk.worker.id) == not desk.is_removed
-  desk.is_removed = true
+  expect @tracker.remove_worker(desk.worker.id) == desk.heard.is_known
+  desk.heard.is_known = false
+}
+
+fn World.save(edit self) {
+  bytes = @tracker.save(at(@now))
+  expect bytes.size <= 64 * (@open.size + @desks.count(desk => desk.heard.is_known)) + 256
+  @saves.push(Saved { bytes, now: @now, open: @open, heard: @desks.map(desk => desk.heard) })
+}
+
+// Only the tracker goes back. The workers, tasks and batches carry on, whenever they were made.
+fn World.restore(edit self, position: Int, now: Int) {
+  saved = copy @saves[position]
+  @restart += 1
+  @now = now
+  @tracker = Tracker.restore(saved.bytes, at(now), @restart)
+  @open = saved.open
+  for _, edit order in @open { order.deadline = max(0, now + order.deadline - saved.now) }
+  for worker, edit desk in @desks {
+    desk.heard = saved.heard.get(worker) else Heard { is_known: false }
+  }
 }
 
 fn World.abandon(edit self, order: u64) {
@@ -222,8 +260,8 @@ fn World.drain(edit self) {
 
   var given_up = Set<Int>()
   for sent in @sent {
-    desk = @desks[sent.worker]
-    if desk.is_removed or desk.skipped.has(sent.number) { given_up.add_all(sent.tasks) }
+    heard = @desks[sent.worker].heard
+    if not heard.is_known or heard.skipped.has(sent.number) { given_up.add_all(sent.tasks) }
   }
 
   expect @open.all((_, order) => order.unreported.has_any(given_up))
@@ -274,6 +312,26 @@ test "the package agrees with a plain model as workers come and go" (seed: u64) 
   world.drain()
 }
 
+test "the package agrees with a plain model through restarts and crashes" (seed: u64) {
+  var rng = random.new(seed), world = World.new(seed, 6)
+  for _ in 0..1500 {
+    (pick, time) = (u8(rng.below(256)), u8(rng.below(256)))
+    match rng.below(400) {
+      0..=1 => world.step(:add_worker)
+      2 => world.step(:remove_worker(pick))
+      3..=5 => world.step(:skip(pick, time))
+      6..=13 => world.step(:save)
+      14..=17 => for step in [Step.save, :restore(0, time)] { world.step(step) }  // Nothing's lost.
+      18..=21 => world.step(:restore(0, time))
+      22..=23 => world.step(:restore(pick, time))
+      24..=27 => for position in 0..world.sent.size { world.deliver(position) }
+      else => world.step(ordinary_step(edit rng))
+    }
+  }
+
+  world.drain()
+}
+
 test "the package agrees with a plain model on which batch is missing" {
   lost = each(0, 1, 63, 64, 70)
   var world = World.new(7, 140)
@@ -292,14 +350,16 @@ test "the package agrees with a plain model on which batch is missing" {
 // The slots span two groups of deadlines. Each call ends up to hundreds of orders, far more than
 // the tracker prefetches, and the next round reuses their slots in a scrambled order.
 test "the package agrees with a plain model with thousands of orders" {
-  seed = each(1, 2, 3)
+  (seed, crashes) = (each(1, 2, 3), each(false, true))
   var rng = random.new(seed), world = World.new(u64(seed), 4200)
   for _ in 0..5 {
     for order in 0..world.order_count { world.start(u64(order), world.now + rng.below(4)) }
     for _ in 0..1000 { world.spawn(rng.below(world.running.size)) }
     for _ in 0..50 { world.abandon(u64(rng.below(world.order_count))) }
 
-    for _ in 0..4 {
+    for round in 0..4 {
+      if crashes and round == 1 { world.step(:save) }
+      if crashes and round == 3 { world.step(:restore(0, u8(rng.below(256)))) }
       worker = rng.below(2)
       for _ in 0..world.running.size / 5 { world.finish(rng.below(world.running.size), worker) }
       world.flush(worker)
