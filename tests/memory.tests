@@ -47,3 +47,10 @@ test "a worker doesn't grow with an order's tasks, and nor does its batch" {
   expect sim.bytes_allocated(() => for _ in 0..10_000 { worker.finish(parent.spawn()) }) == 0
   expect bytes.memory_size(report(edit worker, parent)) == bytes.memory_size(small)
 }
+
+test "a restored tracker takes no more room than the one that was saved" {
+  var tracker = Tracker.new(each(100, 4097), 7)
+  _ = tracker.add_worker()
+  for order in 0..100 { _ = tracker.start(u64(order), at(30)) }
+  expect size_of(Tracker.restore(tracker.save(at(0)), at(0), 1)) <= size_of(tracker)
+}
