@@ -69,7 +69,7 @@ pub fn Directory.new(capacity: Capacity, salt: u64) -> Directory {
 // Makes a directory in which each slot has the order that's given for it, if any. As in a new one,
 // the lowest vacant slot is used first.
 pub fn Directory.holding(held: [OrderId?], salt: u64) -> Directory {
-  proved require 1 <= held.size <= end_of_chain
+  require 1 <= held.size <= end_of_chain
   proved require every slot, order in held { order is none or not held[..slot].has(order) }
   claim result.capacity() == held.size and result.size == held.count(order => order is not none)
   claim every slot, order in held { result.order_in(slot) == order }
@@ -83,6 +83,28 @@ pub fn Directory.holding(held: [OrderId?], salt: u64) -> Directory {
   })
 
   for slot in reverse 0..held.size {
+    invariant size == slots.size() and size == held[slot..].count(order => order is not none)
+    invariant size == places[slot..].count(place => place.chain != vacant_chain)
+    invariant every order: OrderId {
+      if slots.get(order) is some(own) { slot <= own < held.size and held[own] == order }
+    }
+
+    invariant every done in slot..held.size {
+      if held[done] is some(order) { slots.get(order) is some(own) and own == done }
+    }
+
+    // Each chain runs through its slots that are done, and any slot that's left is above them.
+    invariant is_just_below(places, first_vacant, Place {
+      chain: vacant_chain,
+      height: held.size - slot + 1,
+    })
+
+    invariant every chain, head in heads {
+      is_just_below(places, head, Place { chain, height: held.size - slot + 1 })
+    }
+
+    invariant every done in slot..held.size { is_just_below(places, next[done], places[done]) }
+
     if held[slot] is some(order) {
       next[slot] = replace(edit heads[bucket_of(order, salt, held.size)], u32(slot))
       size += 1

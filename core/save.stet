@@ -61,6 +61,8 @@ pub fn Save.to_bytes(self) -> List<u8> { envelope.wrap(bytes.encode(self)) }
 
 // Returns none unless the bytes are a whole, undamaged save.
 pub fn Save.from_bytes(input: [u8]) -> Save? {
+  claim if result is some(save) { save.is_valid() }
+
   save = try bytes.try_decode<Save>(try envelope.unwrap(input))
   if save.is_possible() { save } else { none }
 }
@@ -68,8 +70,16 @@ pub fn Save.from_bytes(input: [u8]) -> Save? {
 // Whether a tracker could have had these orders and workers. A checksum can't say that, since
 // anyone can work one out.
 fn Save.is_possible(self) -> Bool {
+  claim result == @is_valid()
+
   var seen = Set<OrderId>(), lowest_slot = 0
-  for saved in @orders {
+  for at, saved in @orders {
+    invariant @could_hold(@orders[..at])
+    invariant lowest_slot == if at == 0 { 0 } else { @orders[at - 1].slot + 1 }
+    invariant every order: OrderId {
+      seen.has(order) == any earlier in @orders[..at] { earlier.order == order }
+    }
+
     if not (lowest_slot <= saved.slot < @capacity) or seen.has(saved.order) { return false }
     if saved.serial > u64(numbers_through(@restart)) { return false }
     if saved.entry().tally.is_settled() { return false }
@@ -78,4 +88,19 @@ fn Save.is_possible(self) -> Bool {
   }
 
   @windows.all((number, _) => number < numbers_through(@restart))
+}
+
+pub spec fn Save.is_valid(self) -> Bool {
+  @could_hold(@orders) and every number, _ in @windows { number < numbers_through(@restart) }
+}
+
+spec fn Save.could_hold(self, orders: [SavedOrder]) -> Bool {
+  every at, saved in orders {
+    saved.slot < @capacity
+      and saved.serial <= numbers_through(@restart)
+      and not saved.entry().tally.is_settled()
+      and every earlier in orders[..at] {
+        earlier.slot < saved.slot and earlier.order != saved.order
+      }
+  }
 }

@@ -28,9 +28,33 @@ pub fn Slots.new(capacity: Capacity, salt: u64) -> Slots {
 
 // Puts each saved order back in its slot, with the time that it had left counted from now.
 pub fn Slots.restore(save: Save, now: MonotonicTime) -> Slots {
+  proved require save.is_valid()
+  claim result.has_size(save.capacity) and result.directory.size == save.orders.size
+  claim every saved in save.orders {
+    result.directory.order_in(saved.slot) == saved.order
+      and result.entries[saved.slot] == saved.entry()
+      and result.deadlines.slots[saved.slot] == saved.deadline(now)
+  }
+
+  claim every slot in 0..save.capacity {
+    result.is_vacant(slot) or any saved in save.orders { saved.slot == slot }
+  }
+
   var held: List<OrderId?> = List.filled(save.capacity, none)
   var entries = List.filled(save.capacity, entry.vacant), deadlines = Deadlines.new(save.capacity)
-  for saved in save.orders {
+  for at, saved in save.orders {
+    invariant deadlines.slots.size == save.capacity and held.count(order => order is not none) == at
+    invariant every done in save.orders[..at] {
+      held[done.slot] == done.order
+        and entries[done.slot] == done.entry()
+        and deadlines.slots[done.slot] == done.deadline(now)
+    }
+
+    invariant every slot in 0..save.capacity {
+      held[slot] is none and entries[slot] == entry.vacant and deadlines.slots[slot] == no_deadline
+        or any done in save.orders[..at] { done.slot == slot }
+    }
+
     held[saved.slot] = saved.order
     entries[saved.slot] = saved.entry()
     deadlines.set(saved.slot, saved.deadline(now))
