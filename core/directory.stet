@@ -258,6 +258,13 @@ pub spec fn Directory.order_in(self, slot: Int) -> OrderId? {
   }
 }
 
+// How many of the slots before `end` are in use.
+pub spec fn Directory.used_before(self, end: Int) -> Int {
+  require 0 <= end <= @capacity()
+
+  @places[..end].count(place => place.chain != vacant_chain)
+}
+
 // Which chain a slot is in, and where. A slot that's nearer the chain's head is higher.
 spec data Place { chain: Int, height: Int }
 

@@ -10,7 +10,7 @@ import ./ids
 import ./owed as flow { Sent, is_awaited, owed }
 import ./tally { Tally }
 import ./task { Attempt, OrderId, RunNumber, Task, TrackerId, Update, total_for }
-import ./tracker { BatchRefusal, StartRefusal, Tracker }
+import ./tracker { BatchRefusal, RestoreRefusal, StartRefusal, Tracker }
 import ./window { Sequence }
 import ./worker { Worker }
 
@@ -114,6 +114,17 @@ pub fn runs_agree(
 
   proof ids.runs_differ(first.id, first_run, second_run, u64.wrap(first.children.balance +% 1))
   first.spawn().id == second.spawn().id
+}
+
+// A tracker's own save is only refused for its restart number, and restoring it loses nothing.
+pub fn restarted(tracker: Tracker, then: MonotonicTime, now: MonotonicTime, number: Int) -> Tracker
+    fails RestoreRefusal {
+  claim if tracker.restart < number <= 1_000_000 { succeeds } else { fails :bad_restart_number }
+  claim if succeeds {
+    result.carries_on_from(tracker, then, now) and result.is_ahead_of(tracker)
+  }
+
+  Tracker.restore(tracker.save(then), now, number)
 }
 
 pub fn Shop.new(capacity: Capacity, id: TrackerId) -> Shop {
@@ -266,6 +277,12 @@ pub fn Shop.add_worker(edit self) {
 // The worker isn't told, and may go on finishing tasks and sending batches.
 pub fn Shop.remove_worker(edit self, position: Int) {
   if @workers.get(position) is some(worker) { _ = @tracker.remove_worker(worker.id) }
+}
+
+// The tracker is saved and restored, with nothing between. The tasks, workers and batches carry on.
+pub fn Shop.restart(edit self, then: MonotonicTime, now: MonotonicTime, number: Int)
+    fails RestoreRefusal {
+  @tracker = restarted(@tracker, then, now, number)
 }
 
 spec fn Shop.owes(self, attempt: Attempt) -> Tally { owed(@tasks, @workers, @sent, attempt) }

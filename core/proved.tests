@@ -12,6 +12,11 @@ test "a shop's order completes at its last report, which isn't its last task's" 
   }
 
   expect shop.deliver(1).is_empty()
+  if each(false, true) {
+    shop.restart(MonotonicTime.distant_past(), MonotonicTime.distant_past(), 1)
+    expect shop.tracker.restart == 1
+  }
+
   expect shop.deliver(1) fails :repeated
   expect shop.deliver(0) == [100]
   expect shop.started == [100] and shop.ended == [100]

@@ -57,7 +57,11 @@ pub fn SavedOrder.deadline(self, now: MonotonicTime) -> MonotonicTime {
   if @time_left is some(left) { now + left } else { no_deadline }
 }
 
-pub fn Save.to_bytes(self) -> List<u8> { envelope.wrap(bytes.encode(self)) }
+pub fn Save.to_bytes(self) -> List<u8> {
+  claim if @is_valid() { Save.from_bytes(result) == self }
+
+  envelope.wrap(bytes.encode(self))
+}
 
 // Returns none unless the bytes are a whole, undamaged save.
 pub fn Save.from_bytes(input: [u8]) -> Save? {

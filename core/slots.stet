@@ -29,16 +29,7 @@ pub fn Slots.new(capacity: Capacity, salt: u64) -> Slots {
 // Puts each saved order back in its slot, with the time that it had left counted from now.
 pub fn Slots.restore(save: Save, now: MonotonicTime) -> Slots {
   proved require save.is_valid()
-  claim result.has_size(save.capacity) and result.directory.size == save.orders.size
-  claim every saved in save.orders {
-    result.directory.order_in(saved.slot) == saved.order
-      and result.entries[saved.slot] == saved.entry()
-      and result.deadlines.slots[saved.slot] == saved.deadline(now)
-  }
-
-  claim every slot in 0..save.capacity {
-    result.is_vacant(slot) or any saved in save.orders { saved.slot == slot }
-  }
+  claim result.hold(save, now)
 
   var held: List<OrderId?> = List.filled(save.capacity, none)
   var entries = List.filled(save.capacity, entry.vacant), deadlines = Deadlines.new(save.capacity)
@@ -102,6 +93,20 @@ pub spec fn Slots.is_vacant(self, slot: Int) -> Bool {
   @directory.order_in(slot) is none
     and @entries.get(slot) == entry.vacant
     and @deadlines.slots.get(slot) == no_deadline
+}
+
+// Each saved order is in its own slot, and the other slots are vacant.
+pub spec fn Slots.hold(self, save: Save, now: MonotonicTime) -> Bool {
+  @has_size(save.capacity)
+    and @directory.size == save.orders.size
+    and (every saved in save.orders {
+      @directory.order_in(saved.slot) == saved.order
+        and @entries.get(saved.slot) == saved.entry()
+        and @deadlines.slots.get(saved.slot) == saved.deadline(now)
+    })
+    and every slot in 0..save.capacity {
+      @is_vacant(slot) or any saved in save.orders { saved.slot == slot }
+    }
 }
 
 // These slots had these orders, and are now vacant. The other slots are as they were.

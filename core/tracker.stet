@@ -1,5 +1,6 @@
 // Follows the open orders, and says when each one ends.
 
+import ./deadlines { no_deadline }
 import ./directory { Capacity }
 import ./entry { Entry, settles }
 import ./restarts { Restart, numbers_before, numbers_through }
@@ -111,7 +112,11 @@ pub fn Tracker.new(capacity: Capacity, id: TrackerId) -> Tracker {
 }
 
 // Returns the tracker as bytes, for `restore`. Storing them is up to the caller.
-pub fn Tracker.save(self, now: MonotonicTime) -> List<u8> { @snapshot(now).to_bytes() }
+pub fn Tracker.save(self, now: MonotonicTime) -> List<u8> {
+  claim Save.from_bytes(result) is some(saved) and @is_saved_as(saved, now)
+
+  @snapshot(now).to_bytes()
+}
 
 // Makes a tracker that carries on from a save, and allocates all of its room. Each order has the
 // time left that it had at the save, counted from now.
@@ -121,6 +126,26 @@ pub fn Tracker.save(self, now: MonotonicTime) -> List<u8> { @snapshot(now).to_by
 // crash can be taken for a new one, and complete the wrong order.
 pub fn Tracker.restore(input: [u8], now: MonotonicTime, restart_number: Int) -> Tracker
     fails RestoreRefusal {
+  claim (fails :not_a_save) == (Save.from_bytes(input) is none)
+  claim if Save.from_bytes(input) is some(saved) {
+    succeeds == (saved.restart < restart_number <= 1_000_000)
+  }
+
+  claim if succeeds {
+    result.restart == restart_number
+      and Save.from_bytes(input) is some(saved)
+      and result.id == saved.id
+      and result.slots.hold(saved, now)
+      and result.windows == saved.windows
+  }
+
+  // Its new attempts and workers are numbered above all that a lower restart could have reached.
+  claim if succeeds {
+    every lower in 0..restart_number {
+      numbers_through(lower) < result.next_serial and numbers_through(lower) <= result.next_worker
+    }
+  }
+
   saved = Save.from_bytes(input) else fail :not_a_save
   restart = Restart.of(restart_number) else fail :bad_restart_number
   if restart <= saved.restart { fail :bad_restart_number }
@@ -136,16 +161,24 @@ pub fn Tracker.restore(input: [u8], now: MonotonicTime, restart_number: Int) -> 
 }
 
 fn Tracker.snapshot(self, now: MonotonicTime) -> Save {
+  claim result.is_valid() and @is_saved_as(result, now)
+
   var orders = List<SavedOrder>()
   orders.reserve(@open_orders())
   for slot, held in @slots.entries {
+    invariant @lists_slots(orders, slot, now)
+    invariant orders.size == @slots.directory.used_before(slot)
+    invariant every at, later in orders {
+      every earlier in orders[..at] { earlier.slot < later.slot }
+    }
+
     if held != entry.vacant {
       order = @slots.directory.order_at(u32(slot))
       orders.push(SavedOrder.new(order, u32(slot), held, @slots.deadlines.slots[slot], now))
     }
   }
 
-  Save { id: @id, capacity: @slots.entries.size, restart: @restart, orders, windows: @windows }
+  Save { id: @id, capacity: @slots.entries.size, restart: @restart, orders, windows: copy @windows }
 }
 
 pub fn Tracker.open_orders(self) -> Size { @slots.directory.size }
@@ -386,6 +419,59 @@ internal spec fn OpenAttempt.after(self, updates: [Update]) -> OpenAttempt {
 }
 
 spec fn Tracker.capacity(self) -> Int { @slots.entries.size }
+
+spec fn Tracker.is_saved_as(self, saved: Save, now: MonotonicTime) -> Bool {
+  saved.id == @id
+    and saved.capacity == @capacity()
+    and saved.restart == @restart
+    and saved.windows == @windows
+    and saved.orders.size == @open_orders()
+    and @lists_slots(saved.orders, @capacity(), now)
+}
+
+// These are just the orders in the slots before `end`.
+spec fn Tracker.lists_slots(self, orders: [SavedOrder], end: Int, now: MonotonicTime) -> Bool {
+  (every saved in orders {
+    saved.slot < end
+      and @slots.directory.order_in(saved.slot) == saved.order
+      and @slots.entries.get(saved.slot) == saved.entry()
+      and @slots.deadlines.slots.get(saved.slot) is some(deadline)
+      and saved.time_left == if deadline == no_deadline { none } else { some(deadline - now) }
+  })
+    and every slot in 0..end {
+      @slots.is_vacant(slot) or any saved in orders { saved.slot == slot }
+    }
+}
+
+// It has the other tracker's orders, progress, workers and batches. Each order has the time left at
+// `now` that it had at `then`.
+internal spec fn Tracker.carries_on_from(
+  self,
+  before: Tracker,
+  then: MonotonicTime,
+  now: MonotonicTime,
+) -> Bool {
+  @id == before.id
+    and @capacity() == before.capacity()
+    and @open_orders() == before.open_orders()
+    and @windows == before.windows
+    and every order: OrderId {
+      if before.attempt_at(order) is some(open) {
+        @attempt_at(order) == OpenAttempt { ..open, deadline: shifted(open.deadline, then, now) }
+      } else {
+        @attempt_at(order) is none
+      }
+    }
+}
+
+spec fn shifted(deadline: MonotonicTime, then: MonotonicTime, now: MonotonicTime) -> MonotonicTime {
+  if deadline == MonotonicTime.distant_future() { deadline } else { deadline + (now - then) }
+}
+
+// None of the other tracker's serial numbers or worker ids is one that this one has yet to issue.
+internal spec fn Tracker.is_ahead_of(self, other: Tracker) -> Bool {
+  @next_serial >= other.next_serial and @next_worker >= other.next_worker
+}
 
 // Each of these orders is listed once, was open before, and isn't now.
 spec fn Tracker.has_ended(self, before: Tracker, orders: [OrderId]) -> Bool {
