@@ -9,10 +9,10 @@ import ./entry
 import ./ids
 import ./owed as flow { Sent, is_awaited, owed }
 import ./tally { Tally }
-import ./task { Attempt, OrderId, RunNumber, Task, TrackerId, Update, total_for }
+import ./task { Attempt, OrderId, RunNumber, Serial, Task, TrackerId, Update, total_for }
 import ./tracker { BatchRefusal, RestoreRefusal, StartRefusal, Tracker }
 import ./window { Sequence }
-import ./worker { Worker }
+import ./worker { Worker, WorkerId }
 
 pub type Shop {
   tracker: Tracker,
@@ -125,6 +125,31 @@ pub fn restarted(tracker: Tracker, then: MonotonicTime, now: MonotonicTime, numb
   }
 
   Tracker.restore(tracker.save(then), now, number)
+}
+
+// `crashed` is any tracker with a lower restart number, whatever it did. Each of its attempts is in
+// the save or is retired for good, and its workers' ids count as issued, so none is issued again.
+pub fn recovered(
+  saved: Tracker,
+  crashed: Tracker,
+  then: MonotonicTime,
+  now: MonotonicTime,
+  number: Int,
+) -> Tracker fails RestoreRefusal {
+  require crashed.id == saved.id and crashed.restart < number
+  claim if succeeds {
+    every serial: Serial {
+      serial >= crashed.next_serial or saved.has_open(serial) or result.has_retired(serial)
+    }
+  }
+
+  claim if succeeds {
+    every worker: WorkerId {
+      if crashed.has_issued(worker) { result.has_issued(worker) }
+    }
+  }
+
+  Tracker.restore(saved.save(then), now, number)
 }
 
 pub fn Shop.new(capacity: Capacity, id: TrackerId) -> Shop {

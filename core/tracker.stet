@@ -29,6 +29,12 @@ pub unique type Tracker {
   }
   // Together with start's claim, this means that no two attempts have the same serial number.
   claim every pub method { @next_serial >= old @next_serial }
+  // An attempt that has ended, or was lost in a crash, never gets a slot again.
+  claim every pub method {
+    every serial: Serial {
+      if (old self).has_retired(serial) { @has_retired(serial) }
+    }
+  }
   // Its attempts and workers have numbers that are below any later restart's.
   claim @next_serial - 1 <= numbers_through(@restart) and @next_worker <= numbers_through(@restart)
   claim every pub method { @restart == old @restart }
@@ -471,6 +477,15 @@ spec fn shifted(deadline: MonotonicTime, then: MonotonicTime, now: MonotonicTime
 // None of the other tracker's serial numbers or worker ids is one that this one has yet to issue.
 internal spec fn Tracker.is_ahead_of(self, other: Tracker) -> Bool {
   @next_serial >= other.next_serial and @next_worker >= other.next_worker
+}
+
+internal spec fn Tracker.has_open(self, serial: Serial) -> Bool {
+  any held in @slots.entries { held.serial == serial }
+}
+
+// No open attempt has this serial number, and no later one will.
+internal spec fn Tracker.has_retired(self, serial: Serial) -> Bool {
+  serial < @next_serial and not @has_open(serial)
 }
 
 // Each of these orders is listed once, was open before, and isn't now.
