@@ -272,7 +272,7 @@ pub fn Tracker.add_worker(edit self) -> WorkerId {
     other == result or @window_of(other) == (old self).window_of(other)
   }
 
-  if @next_worker == numbers_through(@restart) {
+  if @next_worker >= numbers_through(@restart) {
     panic("a tracker is restarted before it runs out of numbers for workers")
   }
 
