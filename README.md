@@ -50,6 +50,8 @@ it with `stet build demo/main.stet -o tmp/demo`.
 | `tracker.skip_batch(worker_id, sequence)` | Gives up on a batch that's lost for good. Its orders will time out. |
 | `tracker.add_worker()`, `tracker.remove_worker(id)` | Issue an id for one Worker, and forget it. A worker that restarts needs a new id. |
 | `tracker.workers()` | Lists the known workers in the order they were added, each with its `id` and its `oldest_missing` batch, the oldest that's neither applied nor skipped. |
+| `tracker.save(now)` | Returns the tracker as bytes, and leaves it unchanged. |
+| `Tracker.restore(save, now, restart_number)` | Returns a tracker that carries on from a save. Fails with `:not_a_save` or `:bad_restart_number`. |
 | `tracker.is_open(order)`, `tracker.open_orders()` | Say which orders are open, and how many. |
 
 The package has no ports, so the queues, threads and clock are yours. Workers share nothing with the
@@ -59,11 +61,12 @@ a run number, as the next section explains.
 
 - **Keep a batch until it's applied, or refused as `:repeated` or `:unknown_worker`.** Sending it
   again is always safe. `:too_early` means that it's 64 or more ahead of a missing batch from the
-  same worker, and has to be offered again after that one.
+  same worker, and has to be offered again after that one. If you save the tracker, keep batches
+  for longer, as "Saving and restoring" says.
 - **Remove a worker only after its batches are applied, and skip only a batch that was sent.** The
   orders in a batch that's refused for either reason can only time out.
 - **Never reuse an id.** A second Worker with the same id has its batches refused as `:repeated`,
-  until it passes the first one's count. A tracker with an earlier one's id accepts that one's
+  until it passes the first one's count. A new tracker with an earlier one's id accepts that one's
   batches, which can complete the wrong order.
 - **Deliver tasks and batches undamaged.** Their bytes have no checksum, and `from_bytes` only
   refuses bytes of the wrong shape. One changed byte can renumber a batch, so that a good one is
@@ -102,6 +105,92 @@ run's child can stand in for a different child of the other.
 
 With either choice, if two runs of one task are both reported, the order may time out.
 
+## Saving and restoring
+Save the tracker every few seconds, and restore it after a deploy or a crash, while the workers and
+queues keep running. This is the whole routine:
+
+```stet
+import io
+import shop/orderxor { Batch, KnownWorker, Tracker }
+
+type DamagedRestartFile {}
+
+// 1. Only the very first start makes a new tracker. Its restart number is 0.
+fn first_start() -> Tracker {
+  io.save("tracker.restart", "0")
+  tracker = Tracker.new(1_000_000, u64(Random.below(Int.max_value())))
+  _ = store(tracker)
+  tracker
+}
+
+// 2. Every few seconds, and last of all before a deploy. List the workers and save, with no other
+// call between. The list only goes to the workers once the save is stored.
+fn store(tracker: Tracker) -> List<KnownWorker> {
+  at_save = tracker.workers()
+  io.save("tracker.save", tracker.save(Clock.monotonic()))
+  at_save
+}
+
+// 3. A worker keeps each batch that it sends, even once it's applied, until a stored save has it.
+fn discard(edit kept: List<Batch>, at_save: [KnownWorker]) {
+  kept.retain(batch => {
+    not at_save.any(known => known.id == batch.worker and batch.sequence < known.oldest_missing)
+  })
+}
+
+// 4. At every later start, once the old tracker has stopped. The new restart number is stored
+// before it's used, so that no crash can lead to using it twice.
+fn restart() -> Tracker {
+  last = io.read_text("tracker.restart").to_int() else fail DamagedRestartFile {}
+  io.save("tracker.restart", "{last + 1}")
+  Tracker.restore(io.read("tracker.save"), Clock.monotonic(), last + 1)
+}
+
+// 5. The restored tracker's `workers()` go to the workers, which resend these, oldest first.
+fn to_resend(kept: [Batch], restored: [KnownWorker]) -> List<Batch> {
+  kept.filter(batch => {
+    restored.any(known => known.id == batch.worker and batch.sequence >= known.oldest_missing)
+  })
+}
+```
+
+A save takes at most 64 bytes for each open order and each worker, and 256 more, whatever the
+capacity. It has a checksum, and bytes that were cut short, added to or changed are refused as
+`:not_a_save`. That stops damage and not forgery, so keep saves where only you can write.
+
+The restored tracker has the saved id, capacity, open orders, progress and workers, and knows just
+which batches had been applied or skipped. Its workers keep their ids, and can finish tasks from
+before or after the restart.
+
+The new clock needn't have anything to do with the old one. Each order has the time left that it had
+at the save, or is overdue by as much, so downtime doesn't count. One that never times out still
+never does, and a deadline that would fall outside the clock's range stops at its end.
+
+- **Give a higher restart number at every restore,** even of the same save or an older one, and
+  stop the old tracker first. A number that isn't from 1 to 1,000,000, or is no higher than the
+  saved tracker's, is refused as `:bad_restart_number`. But a save can't know of numbers that were
+  used after it, and if one is used again, a lost attempt's reports can complete the wrong order.
+- **Deal with the orders that have ended before you store a save.** They aren't in it, so a restore
+  won't report them again.
+- **To fall back on an older save, keep the batches for it too.** Give `discard` the list from the
+  oldest save that you might restore. An order whose batch is gone can only time out.
+- **Between restarts, a tracker can start 2^42 attempts and add 2^42 workers,** and it panics beyond
+  that. One that has never been restored has 2^62 of each.
+
+A restore undoes all that the old tracker did after the save:
+- **An order can end a second time.** A saved order that has since completed, timed out or been
+  abandoned is open again, and may end in a different way. Make what you do at an ending safe to
+  repeat.
+- **Attempts that were started since are lost.** They never complete or time out, and their reports
+  are ignored. Keep your own record of the orders that haven't ended, and after a restore, start
+  each one again unless `is_open` is true of it.
+- **Workers that were added since are unknown.** A worker that isn't in the restored list needs a
+  new id and a new Worker. Its old batches can be thrown away, and the saved orders in them can only
+  time out. To avoid that, store a save before you give a new worker any tasks.
+- **Workers that were removed since are known again.** So keep a removed worker's batches until a
+  save from after its removal is stored.
+- **Batches that were applied or skipped since are accepted again.** Skip a lost one again.
+
 ## Speed
 test/million.stet keeps a million orders open, and finishes their 7 million tasks in a random order.
 Build it with `stet build test/million.stet -o tmp/million`. These are typical times on one core of
@@ -116,10 +205,15 @@ a shared Xeon, where some runs take twice as long.
 | Time out an order | 220 ns |
 | Find that no order has timed out | 200 ns |
 
+test/restarting.stet saves a million open orders in about 70 ms and 27 MB, and restores them in
+about 160 ms. With large order ids and a high restart number, each takes about 200 ms, and the save
+41 MB.
+
 ## What's proved
 **Over a whole run.** core/proved.stet makes the real calls on a tracker and all of its tasks,
 workers and batches. These hold after any number of them, with tasks sent on as bytes and read with
-any run numbers, and batches arriving in any order and any number of times:
+any run numbers, batches arriving in any order and any number of times, and the tracker saved and
+restored at any point, with nothing between:
 - An order is never left open once all of its tasks have been reported, in batches that were
   applied.
 - Each attempt ends once. An order has completed, timed out or been abandoned exactly as often as it
@@ -151,12 +245,25 @@ an id, and only a batch that was really sent is skipped.
   flush hands them all over, under the next number.
 - Batches and worker ids read back from their bytes as they were. So does a task, with any run
   number, apart from the ids that it will give its next children.
+- `workers` lists just the known workers, in the order they were added, each with its oldest batch
+  that's neither applied nor skipped.
 - A tracker's slots are fixed in number. Starting or abandoning an order never allocates, which the
   compiler checks in this project's builds, but not in yours.
 
-Every loop ends, and no index or sum can fail. There are five calls of `panic`: four for counters
-that take 2^63 calls or more to run out, and one for a worker with 2^32 updates pending. `stet add`
-also mentions 3 loops that may not terminate, since it doesn't run the proofs that they end.
+**For a restore,** which makes a new tracker, and so can undo what those calls did after the save:
+- A tracker's own save is always read back. It's refused exactly when the restart number is over
+  1,000,000 or no higher than that tracker's, and for that reason.
+- The restored tracker has the same id, capacity, open orders, progress and workers, and has seen
+  the same batches. Each deadline moves by the clock's shift, as far as the clock's range allows,
+  and an order that never times out still never does.
+- Whatever a tracker with a lower restart number did, none of its worker ids is issued again. Its
+  attempts that aren't in the save have serial numbers that no open attempt has or will have, and a
+  report only changes the attempt that has its serial number.
+
+Every loop ends, and no index or sum can fail. There are five calls of `panic`: two for the limits
+on attempts and workers between restarts, two for counters that take 2^63 batches to run out, and
+one for a worker with 2^32 updates pending. `stet add` also mentions 3 loops that may not terminate,
+since it doesn't run the proofs that they end.
 
 ## What's only tested
 **That an order doesn't complete early rests on chance.** It would if its counts balanced while the
@@ -167,6 +274,14 @@ have to be trusted.
 The whole package also runs beside a plain model that lists every task (tests/model.tests), which
 checks that each order completes at its last report and no sooner. It has late, repeated, early and
 skipped batches, timeouts, retries, workers that come and go, and up to 4,200 open orders.
+
+**That a saved order completes at its last report after a crash is only tested,** since the proof
+over a whole run has nothing between a save and its restore. The model goes on working after its
+saves, restores any of them any number of times, and resends batches from before and after.
+
+That a damaged save is refused is tested, with every shorter start of one, every extra byte and
+every change of one byte. So is a save's size, with the numbers that take the most bytes.
+test/routine.sh runs the routine above through two crashes.
 
 tests/redelivery.tests runs an order beside a model of which tasks are done. If each reading has its
 own number, the order only completes when its first task is done, however often tasks are delivered
@@ -180,4 +295,4 @@ tests/memory.tests checks that an order takes six words, and that neither the tr
 grows with an order's tasks. Other tests cover damaged bytes, an earlier version's bytes, a restart
 and a million orders. They also check that a worker's searches stay short, that a task can't be read
 without a run number, and that a task, a worker or a tracker can't be copied. The times above were
-measured by hand, and nothing checks them.
+measured by hand. All that's checked is that a million orders save, and restore, in under a second.

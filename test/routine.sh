@@ -1,0 +1,35 @@
+#!/bin/sh
+# Runs README.md's routine for saving and restoring through two crashes, since users will copy it.
+set -eu
+
+mkdir -p tmp/routine
+sed -n '/^import io$/,/^```$/p' README.md | sed -e '$d' -e 's|shop/orderxor {|orderxor { Worker,|' \
+  > tmp/routine.stet
+
+cat >> tmp/routine.stet <<'END'
+
+fn main() {
+  var tracker = first_start(), worker = Worker.new(tracker.add_worker()), kept = List<Batch>()
+  var first = tracker.start(100, MonotonicTime.distant_future())
+  worker.finish(first.spawn())
+  kept.push(worker.flush() else panic("a task was finished"))
+  worker.finish(first)
+  kept.push(worker.flush() else panic("a task was finished"))
+
+  _ = tracker.apply(kept[0])
+  discard(edit kept, store(tracker))
+  Console.print("kept {kept.map(batch => batch.sequence)}")
+  for _ in 0..2 {
+    tracker = restart()
+    for batch in to_resend(kept, tracker.workers()) {
+      Console.print("completed {tracker.apply(batch)}")
+    }
+  }
+}
+END
+
+stet build tmp/routine.stet --dev -o tmp/routine/run
+cd tmp/routine
+./run > printed
+printf 'kept [1]\ncompleted [100]\ncompleted [100]\n' | diff - printed
+test "$(cat tracker.restart)" = 2
