@@ -251,6 +251,7 @@ an id, and only a batch that was really sent is skipped.
   compiler checks in this project's builds, but not in yours.
 
 **For a restore,** which makes a new tracker, and so can undo what those calls did after the save:
+- No bytes make it panic, so long as there's memory for the saved capacity.
 - A tracker's own save is always read back. It's refused exactly when the restart number is over
   1,000,000 or no higher than that tracker's, and for that reason.
 - The restored tracker has the same id, capacity, open orders, progress and workers, and has seen

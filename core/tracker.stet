@@ -152,6 +152,8 @@ pub fn Tracker.restore(input: [u8], now: MonotonicTime, restart_number: Int) -> 
     }
   }
 
+  claim never panics
+
   saved = Save.from_bytes(input) else fail :not_a_save
   restart = Restart.of(restart_number) else fail :bad_restart_number
   if restart <= saved.restart { fail :bad_restart_number }
