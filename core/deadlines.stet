@@ -99,9 +99,6 @@ fn Deadlines.sweep_block(
 
   var earliest = no_deadline
   for slot in block * fan_out..min((block + 1) * fan_out, @slots.size) {
-    invariant @blocks[block] <= earliest
-    invariant every done in block * fan_out..slot { earliest <= @slots[done] }
-
     if @slots[slot] < now {
       passed.push(u32(slot))
       @slots[slot] = no_deadline

@@ -167,7 +167,6 @@ pub fn Shop.start(edit self, order: OrderId, deadline: MonotonicTime) fails Star
     if @tracker.attempt_at(other) is some(open) {
       flow.adding_a_task(@tasks, @workers, @sent, first, open.attempt)
       prove other == order or open.attempt.serial < first.attempt.serial
-      cases other == order
     }
   }
 

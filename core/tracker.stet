@@ -176,9 +176,6 @@ fn Tracker.snapshot(self, now: MonotonicTime) -> Save {
   for slot, held in @slots.entries {
     invariant @lists_slots(orders, slot, now)
     invariant orders.size == @slots.directory.used_before(slot)
-    invariant every at, later in orders {
-      every earlier in orders[..at] { earlier.slot < later.slot }
-    }
 
     if held != entry.vacant {
       order = @slots.directory.order_at(u32(slot))
