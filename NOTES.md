@@ -28,20 +28,29 @@ ending or a batch that was undone doesn't count.
 11. Bytes that aren't a whole, undamaged save are refused as such, whatever the restart number, and
     never cause a panic.
 12. A save takes at most 64 bytes for each open order and each worker, and 256 more.
+13. A tracker never has more open orders than its capacity, and refuses an order that isn't open as
+    full exactly when it has that many.
+14. A change of capacity that's refused changes nothing. One that's accepted keeps the tracker's id,
+    restart number, open orders and workers, so the rules above hold across it.
+15. Lowering the capacity gives the spare memory back: at once if no orders are open, and otherwise
+    without the tracker ever having to be empty.
 
 ## Other rules that a user would notice
 - An order is still on time at its deadline exactly. One whose deadline is `distant_future()` never
   times out.
 - An order only times out in a call of `expire`. If its last report is applied first, it completes,
   even after its deadline.
-- A full tracker refuses a new order. It never grows, and never drops an open order to make room.
-- A tracker's capacity is from 1 to 2^32 - 1, since slots are numbered in 32 bits.
+- A full tracker refuses a new order. It never grows by itself, and never drops an open order to
+  make room.
+- A tracker's capacity is from 1 to 2^32 - 1, since slots are numbered in 32 bits. A number outside
+  that range is the caller's bug, in a change of capacity as in a new tracker, and not a refusal.
 - A worker has to be flushed before it has 2^32 updates pending, or `finish` panics.
 - After a restart with no save, the open orders have to be started again on a tracker with a new id.
   The old one's batches are then refused as `:unknown_worker`, and its tasks as `ForeignTask`.
 - A deadline that a restore stops at the clock's far end is `distant_future()`. So that order never
   times out, even after a later restore to an earlier time.
-- `expire` lists its orders in no particular order, and a restore may change that order.
+- `expire` lists its orders in no particular order, and a restore or a change of capacity may change
+  that order.
 - Any number in a worker's window may be skipped, even that of a batch that hasn't been made yet. A
   batch that was skipped is refused as `:repeated` if it turns up after all.
 - A task that's refused as a `ForeignTask` is still used up, so it can't then be offered to another
