@@ -2,12 +2,16 @@
 //
 // It's a hash table whose chains run through the slots, so an order never moves and nothing is
 // allocated after the start. It takes two words for each slot.
+//
+// An order can't move when the capacity is lowered either, since its tasks name its slot. So there
+// may be more slots than the capacity. An order in one of those is a *straggler*, and its slot
+// isn't used again.
 
 import ./ids
 import ./task { OrderId }
 
 const end_of_chain: u32 = 0xffff_ffff
-const vacant_chain = -1  // In proofs, any other chain has its bucket's number.
+const vacant_chain = -1  // In proofs, a chain of slots that are in use has its bucket's number.
 
 // Slots are numbered in 32 bits.
 pub type Capacity = Int where 1 <= it <= 0xffff_ffff
@@ -18,36 +22,37 @@ pub type Directory {
   orders: List<OrderId>,
   next: List<u32>,  // Links an open slot into its bucket's chain, and a vacant one to the others.
   first_vacant: u32,
+  pub readonly capacity: Capacity,
   pub readonly size: u32,
+  pub readonly stragglers: u32,
   slots: ProofOnly<SpecMap<OrderId, u32>>,  // What the table stands for.
   places: ProofOnly<List<Place>>,           // By slot.
 }
-  claim 1 <= @orders.size <= end_of_chain
+  claim @size <= @capacity <= @orders.size <= end_of_chain
   claim @heads.size == @orders.size and @next.size == @orders.size and @places.size == @orders.size
-  claim @size == @slots.size() and @size == @places.count(place => place.chain != vacant_chain)
+  claim @size == @slots.size() and @size == @places.count(place => place.is_used())
+  claim @stragglers == @places[@capacity..].count(place => place.is_used())
   // Each order has a slot of its own, in its bucket's chain. The other slots are vacant.
   claim every order: OrderId {
     if @slots.get(order) is some(slot) {
-      slot < @orders.size and @orders[slot] == order and @places[slot].chain != vacant_chain
+      slot < @orders.size and @orders[slot] == order and @places[slot].is_used()
     }
   }
   claim every slot, place in @places {
-    place.chain == vacant_chain
+    place.chain == chain_when_vacant(slot, @capacity)
       or place.chain == bucket_of(@orders[slot], @salt, @heads.size)
         and @slots.get(@orders[slot]) is some(own)
         and own == slot
   }
   // Following a chain's links visits each of its slots once, from the highest to the lowest.
   claim @places.all_distinct(place => place)
-  claim every place in @places {
-    place.height >= 0 and vacant_chain <= place.chain < @heads.size
-  }
+  claim every place in @places { place.height >= 0 and place.chain < @heads.size }
   claim is_top(@places, @first_vacant, vacant_chain)
   claim every chain, head in @heads { is_top(@places, head, chain) }
   claim every slot, place in @places { is_just_below(@places, @next[slot], place) }
 
 pub fn Directory.new(capacity: Capacity, salt: u64) -> Directory {
-  claim result.capacity() == capacity and result.size == 0
+  claim result.capacity == capacity and result.slot_count() == capacity and result.size == 0
   claim every order: OrderId { result.slot_of(order) is none }
 
   Directory {
@@ -58,7 +63,9 @@ pub fn Directory.new(capacity: Capacity, salt: u64) -> Directory {
       if slot + 1 == capacity { end_of_chain } else { u32(slot + 1) }
     }),
     first_vacant: 0,
+    capacity,
     size: 0,
+    stragglers: 0,
     slots: proof_only(SpecMap<OrderId, u32>()),
     places: proof_only(
       range_list(0, capacity).map(slot => Place { chain: vacant_chain, height: capacity - slot })
@@ -68,23 +75,30 @@ pub fn Directory.new(capacity: Capacity, salt: u64) -> Directory {
 
 // Makes a directory in which each slot has the order that's given for it, if any. As in a new one,
 // the lowest vacant slot is used first.
-pub fn Directory.holding(held: [OrderId?], salt: u64) -> Directory {
-  require 1 <= held.size <= end_of_chain
+pub fn Directory.holding(held: [OrderId?], capacity: Capacity, salt: u64) -> Directory {
+  require capacity <= held.size <= end_of_chain
+  proved require held.count(order => order is not none) <= capacity
   proved require every slot, order in held { order is none or not held[..slot].has(order) }
-  claim result.capacity() == held.size and result.size == held.count(order => order is not none)
+  claim result.capacity == capacity and result.slot_count() == held.size
+  claim result.size == held.count(order => order is not none)
   claim every slot, order in held { result.order_in(slot) == order }
 
   var heads = List.filled(held.size, end_of_chain), next = List.filled(held.size, end_of_chain)
-  var first_vacant = end_of_chain, size: u32 = 0
+  var first_vacant = end_of_chain, size: u32 = 0, stragglers: u32 = 0
   spec var slots = SpecMap<OrderId, u32>()
   spec places = range_list(0, held.size).map(slot => Place {
-    chain: if held[slot] is some(order) { bucket_of(order, salt, held.size) } else { vacant_chain },
+    chain: if held[slot] is some(order) {
+      bucket_of(order, salt, held.size)
+    } else {
+      chain_when_vacant(slot, capacity)
+    },
     height: held.size - slot,
   })
 
   for slot in reverse 0..held.size {
     invariant size == slots.size() and size == held[slot..].count(order => order is not none)
-    invariant size == places[slot..].count(place => place.chain != vacant_chain)
+    invariant size == places[slot..].count(place => place.is_used())
+    invariant stragglers == places[max(slot, capacity)..].count(place => place.is_used())
     invariant every order: OrderId {
       if slots.get(order) is some(own) { slot <= own < held.size and held[own] == order }
     }
@@ -108,8 +122,9 @@ pub fn Directory.holding(held: [OrderId?], salt: u64) -> Directory {
     if held[slot] is some(order) {
       next[slot] = replace(edit heads[bucket_of(order, salt, held.size)], u32(slot))
       size += 1
+      if slot >= capacity { stragglers += 1 }
       spec slots = slots.with_entry(order, u32(slot))
-    } else {
+    } else if slot < capacity {
       next[slot] = replace(edit first_vacant, u32(slot))
     }
   }
@@ -120,7 +135,9 @@ pub fn Directory.holding(held: [OrderId?], salt: u64) -> Directory {
     orders: held.map(order => order else 0),
     next,
     first_vacant,
+    capacity,
     size,
+    stragglers,
     slots: proof_only(slots),
     places: proof_only(places),
   }
@@ -153,13 +170,14 @@ pub fn Directory.order_at(self, slot: u32) -> OrderId {
   @orders[slot]
 }
 
-// Adds an order that isn't there yet. Returns its slot, or none if they're all taken.
+// Adds an order that isn't there yet. Returns its slot, or none if the directory is full.
 pub fn Directory.add(edit self, order: OrderId) -> u32? {
   proved require @slot_of(order) is none
-  claim @capacity() == old @capacity()
-  claim (result is none) == (old @size == @capacity())
+  claim @capacity == old @capacity and @slot_count() == old @slot_count()
+  claim @stragglers == old @stragglers
+  claim (result is none) == (old @size == @capacity)
   claim if result is some(slot) {
-    slot < @capacity() and (old self).order_in(slot) is none and @size == old @size + 1
+    slot < @capacity and (old self).order_in(slot) is none and @size == old @size + 1
   } else {
     identical(self, old self)
   }
@@ -168,14 +186,14 @@ pub fn Directory.add(edit self, order: OrderId) -> u32? {
     @slot_of(other) == if other == order { result } else { (old self).slot_of(other) }
   }
 
-  claim every slot in 0..@capacity() {
+  claim every slot in 0..@slot_count() {
     @order_in(slot)
       == if result is some(new) and new == slot { some(order) } else { (old self).order_in(slot) }
   }
 
-  slot = @first_vacant
-  if slot == end_of_chain { return none }
+  if @size == @capacity { return none }
 
+  slot = @first_vacant
   bucket = @bucket(order)
   @slots = proof_only(@slots.with_entry(order, slot))
   @places = proof_only(@places.with_item_at(slot, above(@places, @heads[bucket], bucket)))
@@ -187,17 +205,18 @@ pub fn Directory.add(edit self, order: OrderId) -> u32? {
   slot
 }
 
-// Vacates a slot that's in use, and returns the order that had it. That slot is the next to be
-// reused, while it's still in the cache.
+// Vacates a slot that's in use, and returns the order that had it. Unless it was a straggler's,
+// that slot is the next to be reused, while it's still in the cache.
 pub fn Directory.remove(edit self, slot: u32) -> OrderId {
   proved require @order_in(slot) is not none
-  claim @capacity() == old @capacity() and @size == old @size - 1
+  claim @capacity == old @capacity and @slot_count() == old @slot_count()
+  claim @size == old @size - 1
   claim (old self).order_in(slot) == result
   claim every other: OrderId {
     @slot_of(other) == if other == result { none } else { (old self).slot_of(other) }
   }
 
-  claim every other in 0..@capacity() {
+  claim every other in 0..@slot_count() {
     @order_in(other) == if other == slot { none } else { (old self).order_in(other) }
   }
 
@@ -219,9 +238,17 @@ pub fn Directory.remove(edit self, slot: u32) -> OrderId {
   }
 
   @slots = proof_only(@slots.without(order))
-  @places = proof_only(@places.with_item_at(slot, above(@places, @first_vacant, vacant_chain)))
-  @next[slot] = @first_vacant
-  @first_vacant = slot
+  if slot < @capacity {
+    @places = proof_only(@places.with_item_at(slot, above(@places, @first_vacant, vacant_chain)))
+    @next[slot] = @first_vacant
+    @first_vacant = slot
+  } else {
+    spec alone = Place { chain: chain_when_vacant(slot, @capacity), height: 0 }
+    @places = proof_only(@places.with_item_at(slot, alone))
+    @next[slot] = end_of_chain
+    @stragglers -= 1
+  }
+
   @size -= 1
   order
 }
@@ -233,7 +260,7 @@ pub fn Directory.prefetch_slot(self, slot: u32) {
 }
 
 pub fn Directory.prefetch_bucket(self, slot: u32) {
-  proved require slot < @capacity()
+  proved require slot < @slot_count()
 
   @heads.prefetch(@bucket(@orders[slot]))
 }
@@ -246,27 +273,30 @@ fn bucket_of(order: OrderId, salt: u64, buckets: Size) -> Size {
   Int(ids.mix(order ^ salt).mul_high(u64(buckets)))
 }
 
-pub spec fn Directory.capacity(self) -> Int { @orders.size }
+pub spec fn Directory.slot_count(self) -> Int { @orders.size }
 
 pub spec fn Directory.slot_of(self, order: OrderId) -> u32? { @slots.get(order) }
 
 pub spec fn Directory.order_in(self, slot: Int) -> OrderId? {
-  if 0 <= slot < @places.size and @places[slot].chain != vacant_chain {
-    @orders[slot]
-  } else {
-    none
-  }
+  if 0 <= slot < @places.size and @places[slot].is_used() { @orders[slot] } else { none }
 }
 
 // How many of the slots before `end` are in use.
 pub spec fn Directory.used_before(self, end: Int) -> Int {
-  require 0 <= end <= @capacity()
+  require 0 <= end <= @slot_count()
 
-  @places[..end].count(place => place.chain != vacant_chain)
+  @places[..end].count(place => place.is_used())
 }
 
 // Which chain a slot is in, and where. A slot that's nearer the chain's head is higher.
 spec data Place { chain: Int, height: Int }
+
+spec fn Place.is_used(self) -> Bool { @chain >= 0 }
+
+// A vacant slot beyond the capacity is in a chain by itself, which nothing leads to.
+spec fn chain_when_vacant(slot: Int, capacity: Int) -> Int {
+  if slot < capacity { vacant_chain } else { vacant_chain - slot }
+}
 
 // The link leads to the chain's highest slot, or nowhere if the chain is empty.
 spec fn is_top(places: [Place], link: u32, chain: Int) -> Bool {

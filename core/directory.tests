@@ -8,7 +8,7 @@ test "the smallest and largest ids are like any other" {
 
 // Each step adds an order if it's absent, and removes it otherwise.
 fn compare(edit directory: Directory, edit model: Map<u64, u32>, steps: [u8]) {
-  capacity = directory.orders.size
+  capacity = directory.capacity
   for step in steps {
     order = u64(step % 12)
     if model.swap_remove(order) is some(slot) {
@@ -20,7 +20,8 @@ fn compare(edit directory: Directory, edit model: Map<u64, u32>, steps: [u8]) {
       expect model.size == capacity
     }
 
-    expect directory.size == model.size
+    expect directory.size == model.size and model.size <= capacity
+    expect directory.stragglers == model.count((_, slot) => slot >= capacity)
     for other in 0..12 { expect directory.find(u64(other)) == model.get(u64(other)) }
   }
 }
@@ -42,12 +43,37 @@ test "a directory that's rebuilt from its slots carries on" (
 
   var held: List<u64?> = List.filled(capacity, none)
   for order, slot in model { held[slot] = order }
-  directory = Directory.holding(held, salt)
+  directory = Directory.holding(held, capacity, salt)
   compare(edit directory, edit model, after)
 }
 
+test "a directory with more slots than its capacity agrees with a Map" (
+  salt: u64,
+  used: [Bool; 9],
+  spare: u8,
+  steps: List<u8>,
+) {
+  var held: List<u64?> = List.filled(used.size, none), model = Map<u64, u32>()
+  for slot, is_used in used {
+    if is_used {
+      held[slot] = u64(slot)
+      model[u64(slot)] = u32(slot)
+    }
+  }
+
+  var directory = Directory.holding(held, (model.size + Int(spare) % 3).clamp(1, held.size), salt)
+  compare(edit directory, edit model, steps)
+}
+
+test "a straggler counts toward the capacity, and its slot isn't used again" {
+  var directory = Directory.holding([none, none, none, some(5)], 2, 7)
+  expect directory.add(1) == 0 and directory.add(2) is none
+  expect directory.remove(3) == 5 and directory.stragglers == 0
+  expect directory.add(2) == 1 and directory.add(3) is none
+}
+
 test "a rebuilt directory fills its gaps from the lowest" {
-  var directory = Directory.holding([none, some(5), none, some(0), none], 7)
+  var directory = Directory.holding([none, some(5), none, some(0), none], 5, 7)
   expect directory.add(1) == 0 and directory.add(2) == 2 and directory.add(3) == 4
   expect directory.add(4) is none
 }

@@ -51,7 +51,7 @@ pub fn Slots.restore(save: Save, now: MonotonicTime) -> Slots {
     deadlines.set(saved.slot, saved.deadline(now))
   }
 
-  Slots { directory: Directory.holding(held, save.id), entries, deadlines }
+  Slots { directory: Directory.holding(held, save.capacity, save.id), entries, deadlines }
 }
 
 // Returns the orders that had these slots.
@@ -83,10 +83,8 @@ pub fn Slots.release(edit self, slot: u32) -> OrderId {
   @directory.remove(slot)
 }
 
-pub spec fn Slots.has_size(self, capacity: Int) -> Bool {
-  @directory.capacity() == capacity
-    and @entries.size == capacity
-    and @deadlines.slots.size == capacity
+pub spec fn Slots.has_size(self, size: Int) -> Bool {
+  @directory.slot_count() == size and @entries.size == size and @deadlines.slots.size == size
 }
 
 pub spec fn Slots.is_vacant(self, slot: Int) -> Bool {
