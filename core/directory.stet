@@ -13,8 +13,9 @@ import ./task { OrderId }
 const end_of_chain: u32 = 0xffff_ffff
 const vacant_chain = -1  // In proofs, a chain of slots that are in use has its bucket's number.
 
-// Slots are numbered in 32 bits.
-pub type Capacity = Int where 1 <= it <= 0xffff_ffff
+pub const max_capacity = 0xffff_ffff  // Slots are numbered in 32 bits.
+
+pub type Capacity = Int where 1 <= it <= max_capacity
 
 pub type Directory {
   salt: u64,  // Keeps anyone who chooses order ids from crowding them into one chain.

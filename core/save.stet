@@ -2,7 +2,7 @@
 
 import bytes { Bytes }
 import ./deadlines { no_deadline }
-import ./directory { Capacity }
+import ./directory { Capacity, max_capacity }
 import ./entry { Entry }
 import ./envelope
 import ./restarts { Restart, numbers_through }
@@ -18,8 +18,9 @@ pub data Save is Bytes {
   windows: Map<Int, Window>,  // By worker number.
 }
 
-// An order has to get its own slot back, since its tasks and batches name that. The fields are
-// flat, because a record inside this one would repeat its fields' names for every order.
+// An order has to get its own slot back, since its tasks and batches name that. It may be beyond
+// the capacity, if that was lowered. The fields are flat, because a record inside this one would
+// repeat its fields' names for every order.
 pub data SavedOrder {
   order: OrderId,
   slot: u32,
@@ -57,6 +58,16 @@ pub fn SavedOrder.deadline(self, now: MonotonicTime) -> MonotonicTime {
   if @time_left is some(left) { now + left } else { no_deadline }
 }
 
+// How many slots a tracker needs for this capacity and these orders.
+pub fn Save.slot_count(self) -> Capacity {
+  proved require @is_valid()
+  claim result >= @capacity and every saved in @orders { saved.slot < result }
+  claim result == @capacity or any saved in @orders { saved.slot == result - 1 }
+
+  last = @orders.last() else return @capacity
+  max(@capacity, Int(last.slot) + 1)
+}
+
 pub fn Save.to_bytes(self) -> List<u8> {
   claim if @is_valid() { Save.from_bytes(result) == self }
 
@@ -76,6 +87,8 @@ pub fn Save.from_bytes(input: [u8]) -> Save? {
 fn Save.is_possible(self) -> Bool {
   claim result == @is_valid()
 
+  if @orders.size > @capacity { return false }
+
   var seen = Set<OrderId>(), lowest_slot = 0
   for at, saved in @orders {
     invariant @could_hold(@orders[..at])
@@ -84,7 +97,7 @@ fn Save.is_possible(self) -> Bool {
       seen.has(order) == any earlier in @orders[..at] { earlier.order == order }
     }
 
-    if not (lowest_slot <= saved.slot < @capacity) or seen.has(saved.order) { return false }
+    if not (lowest_slot <= saved.slot < max_capacity) or seen.has(saved.order) { return false }
     if saved.serial > u64(numbers_through(@restart)) { return false }
     if saved.entry().tally.is_settled() { return false }
     seen.add(saved.order)
@@ -95,12 +108,14 @@ fn Save.is_possible(self) -> Bool {
 }
 
 pub spec fn Save.is_valid(self) -> Bool {
-  @could_hold(@orders) and every number, _ in @windows { number < numbers_through(@restart) }
+  @orders.size <= @capacity
+    and @could_hold(@orders)
+    and every number, _ in @windows { number < numbers_through(@restart) }
 }
 
 spec fn Save.could_hold(self, orders: [SavedOrder]) -> Bool {
   every at, saved in orders {
-    saved.slot < @capacity
+    saved.slot < max_capacity
       and saved.serial <= numbers_through(@restart)
       and not saved.entry().tally.is_settled()
       and every earlier in orders[..at] {

@@ -1,3 +1,5 @@
+import ./slots { Slots }
+
 // Each number is one that takes the most bytes.
 test "a save takes at most 64 bytes for each order and each worker, and 256 more" {
   (order_count, worker_count) = (each(0, 1, 1000), each(0, 1, 1000))
@@ -25,7 +27,14 @@ fn fullest_window() -> Window {
   bytes.try_decode<Window>(bytes.encode(fields)) else panic("those are a window's fields")
 }
 
-type Fault = slot_twice | slot_too_high | order_twice | complete | later_attempt | later_worker
+type Fault =
+  | slot_twice
+  | slot_too_high
+  | over_capacity
+  | order_twice
+  | complete
+  | later_attempt
+  | later_worker
 
 test "a save that no tracker could have written is refused, though its checksum is right" {
   end = numbers_through(1)
@@ -37,7 +46,8 @@ test "a save that no tracker could have written is refused, though its checksum 
 
   match each(Fault.all) {
     :slot_twice => save.orders[1].slot = 0
-    :slot_too_high => save.orders[1].slot = 3
+    :slot_too_high => save.orders[1].slot = u32.max_value()
+    :over_capacity => save.capacity = 1
     :order_twice => save.orders[1].order = 100
     :complete => save.orders[1].balance = 0
     :later_attempt => save.orders[1].serial += 1
@@ -45,4 +55,15 @@ test "a save that no tracker could have written is refused, though its checksum 
   }
 
   expect Save.from_bytes(save.to_bytes()) is none
+}
+
+test "an order that's beyond the capacity is restored to its own slot" {
+  slot: u32 = each(1, 2, 5000)
+  straggler = SavedOrder { order: 100, slot, serial: 1, checksum: 0, balance: 1, time_left: 5s }
+  save = Save { id: 7, capacity: 1, restart: 0, orders: [straggler], windows: Map() }
+  expect Save.from_bytes(save.to_bytes()) == save
+
+  restored = Slots.restore(save, MonotonicTime.distant_past())
+  expect restored.directory.capacity == 1 and restored.entries.size == slot + 1
+  expect restored.directory.find(100) == slot and restored.entries[slot] == straggler.entry()
 }

@@ -16,7 +16,8 @@ pub const lookahead = 16
 pub data Slots { directory: Directory, entries: List<Entry>, deadlines: Deadlines }
 
 pub fn Slots.new(capacity: Capacity, salt: u64) -> Slots {
-  claim result.has_size(capacity) and result.directory.size == 0
+  claim result.has_size(capacity)
+  claim result.directory.capacity == capacity and result.directory.size == 0
   claim every slot in 0..capacity { result.is_vacant(slot) }
 
   Slots {
@@ -31,17 +32,18 @@ pub fn Slots.restore(save: Save, now: MonotonicTime) -> Slots {
   proved require save.is_valid()
   claim result.hold(save, now)
 
-  var held: List<OrderId?> = List.filled(save.capacity, none)
-  var entries = List.filled(save.capacity, entry.vacant), deadlines = Deadlines.new(save.capacity)
+  size = save.slot_count()
+  var held: List<OrderId?> = List.filled(size, none)
+  var entries = List.filled(size, entry.vacant), deadlines = Deadlines.new(size)
   for at, saved in save.orders {
-    invariant deadlines.slots.size == save.capacity and held.count(order => order is not none) == at
+    invariant deadlines.slots.size == size and held.count(order => order is not none) == at
     invariant every done in save.orders[..at] {
       held[done.slot] == done.order
         and entries[done.slot] == done.entry()
         and deadlines.slots[done.slot] == done.deadline(now)
     }
 
-    invariant every slot in 0..save.capacity {
+    invariant every slot in 0..size {
       held[slot] is none and entries[slot] == entry.vacant and deadlines.slots[slot] == no_deadline
         or any done in save.orders[..at] { done.slot == slot }
     }
@@ -95,14 +97,15 @@ pub spec fn Slots.is_vacant(self, slot: Int) -> Bool {
 
 // Each saved order is in its own slot, and the other slots are vacant.
 pub spec fn Slots.hold(self, save: Save, now: MonotonicTime) -> Bool {
-  @has_size(save.capacity)
+  @has_size(@entries.size)
+    and @directory.capacity == save.capacity
     and @directory.size == save.orders.size
     and (every saved in save.orders {
       @directory.order_in(saved.slot) == saved.order
         and @entries.get(saved.slot) == saved.entry()
         and @deadlines.slots.get(saved.slot) == saved.deadline(now)
     })
-    and every slot in 0..save.capacity {
+    and every slot in 0..@entries.size {
       @is_vacant(slot) or any saved in save.orders { saved.slot == slot }
     }
 }
@@ -110,6 +113,7 @@ pub spec fn Slots.hold(self, save: Save, now: MonotonicTime) -> Bool {
 // These slots had these orders, and are now vacant. The other slots are as they were.
 pub spec fn Slots.has_released(self, before: Slots, slots: [u32], orders: [OrderId]) -> Bool {
   @has_size(before.entries.size)
+    and @directory.capacity == before.directory.capacity
     and @directory.size == before.directory.size - slots.size
     and orders.size == slots.size
     and (every at, slot in slots { before.directory.order_in(slot) == orders[at] })

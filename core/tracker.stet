@@ -183,8 +183,11 @@ fn Tracker.snapshot(self, now: MonotonicTime) -> Save {
     }
   }
 
-  Save { id: @id, capacity: @slots.entries.size, restart: @restart, orders, windows: copy @windows }
+  Save { id: @id, capacity: @capacity(), restart: @restart, orders, windows: copy @windows }
 }
+
+// How many orders may be open at once.
+pub fn Tracker.capacity(self) -> Capacity { @slots.directory.capacity }
 
 pub fn Tracker.open_orders(self) -> Size { @slots.directory.size }
 
@@ -423,15 +426,13 @@ internal spec fn OpenAttempt.after(self, updates: [Update]) -> OpenAttempt {
   OpenAttempt { ..self, tally: @tally.merged(total_for(updates, @attempt)) }
 }
 
-spec fn Tracker.capacity(self) -> Int { @slots.entries.size }
-
 spec fn Tracker.is_saved_as(self, saved: Save, now: MonotonicTime) -> Bool {
   saved.id == @id
     and saved.capacity == @capacity()
     and saved.restart == @restart
     and saved.windows == @windows
     and saved.orders.size == @open_orders()
-    and @lists_slots(saved.orders, @capacity(), now)
+    and @lists_slots(saved.orders, @slots.entries.size, now)
 }
 
 // These are just the orders in the slots before `end`.

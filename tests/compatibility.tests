@@ -83,6 +83,7 @@ test "an earlier version's save is restored" {
   expect Tracker.restore(save_bytes, at(0), 5) fails :bad_restart_number
 
   var tracker = Tracker.restore(save_bytes, at(0), 6)
+  expect tracker.capacity() == 3
   [first, second] = tracker.workers() else panic("there were two workers")
   expect tracker.skip_batch(first.id, 2) fails :repeated
   expect tracker.expire(at(20)).is_empty()

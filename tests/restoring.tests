@@ -19,7 +19,7 @@ test "a restored tracker has its orders, their progress and its capacity" {
   for batch in batches { expect tracker.apply(batch).is_empty() }
 
   tracker = Tracker.restore(tracker.save(at(0)), at(0), 1)
-  expect tracker.is_open(100) and tracker.open_orders() == 1
+  expect tracker.is_open(100) and tracker.open_orders() == 1 and tracker.capacity() == 3
   expect tracker.start(100, far_off) fails :already_open
   for batch in batches { expect tracker.apply(batch) fails :repeated }
   expect tracker.apply(report(edit worker, b)) == [100]
