@@ -30,6 +30,7 @@ pub type TrackerId = task.TrackerId
 pub type WorkerId = worker.WorkerId
 
 pub type BatchRefusal = tracker.BatchRefusal
+pub type CapacityRefusal = tracker.CapacityRefusal
 pub type ForeignTask = worker.ForeignTask
 pub type RestoreRefusal = tracker.RestoreRefusal
 pub type StartRefusal = tracker.StartRefusal

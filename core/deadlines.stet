@@ -6,6 +6,7 @@
 // when they come due. That scan makes them exact again.
 
 import ./directory { Capacity }
+import ./lists
 
 const fan_out = 64  // The slots in a block, and the blocks in a group.
 pub const no_deadline = MonotonicTime.distant_future()
@@ -27,6 +28,16 @@ pub fn Deadlines.new(capacity: Capacity) -> Deadlines {
     blocks: List.filled(capacity.ceil_div(fan_out), no_deadline),
     groups: List.filled(capacity.ceil_div(fan_out * fan_out), no_deadline),
   }
+}
+
+// Drops slots from the end, or adds some that have no deadline.
+pub fn Deadlines.resize(edit self, size: Capacity) {
+  claim @slots.size == size
+  claim every slot, deadline in @slots { deadline == ((old @slots).get(slot) else no_deadline) }
+
+  lists.resize(edit @slots, size, no_deadline)
+  lists.resize(edit @blocks, size.ceil_div(fan_out), no_deadline)
+  lists.resize(edit @groups, size.ceil_div(fan_out * fan_out), no_deadline)
 }
 
 pub fn Deadlines.set(edit self, slot: u32, deadline: MonotonicTime) {

@@ -4,7 +4,7 @@ fn at(seconds: Int) -> MonotonicTime { MonotonicTime.distant_past() + 1s * secon
 const capacity = 8200
 const edges: List<u32> = [0, 1, 63, 64, 65, 4095, 4096, 4097, 8191, 8192, 8199]
 
-type Step = set(u8, u8) | clear(u8) | sweep(u8)
+type Step = set(u8, u8) | clear(u8) | sweep(u8) | cut_and_regrow(u8)
 
 test "deadlines agree with a Map, even if time runs backward" (steps: List<Step>) {
   var deadlines = Deadlines.new(capacity), model = Map<u32, u8>()
@@ -19,6 +19,12 @@ test "deadlines agree with a Map, even if time runs backward" (steps: List<Step>
         slot = edges[Int(pick) % edges.size]
         deadlines.clear(slot)
         _ = model.swap_remove(slot)
+      }
+      :cut_and_regrow(pick) => {
+        last = edges[Int(pick) % edges.size]
+        deadlines.resize(last + 1)
+        deadlines.resize(capacity)
+        model.retain((slot, _) => slot <= last)
       }
       :sweep(now) => {
         expected = edges.filter(slot => model.get(slot) is some(time) and time < now)

@@ -6,6 +6,7 @@
 import ./deadlines { Deadlines, no_deadline }
 import ./directory { Capacity, Directory }
 import ./entry { Entry }
+import ./lists
 import ./save { Save }
 import ./task { OrderId }
 
@@ -56,6 +57,25 @@ pub fn Slots.restore(save: Save, now: MonotonicTime) -> Slots {
   Slots { directory: Directory.holding(held, save.capacity, save.id), entries, deadlines }
 }
 
+// Leaves each order in its slot, and keeps only the slots that those and the capacity need.
+pub fn Slots.set_capacity(edit self, capacity: Capacity, salt: u64) {
+  proved require @are_in_step() and @directory.size <= capacity
+  claim @directory.capacity == capacity and @hold_the_same_as(old self)
+  claim @entries.size == capacity or not @is_vacant(@entries.size - 1)
+
+  last_used = @entries.find_last_where(held => held != entry.vacant) else 0
+  size = max(capacity, last_used + 1)
+  if capacity == @directory.capacity and size == @entries.size { return }
+
+  lists.resize(edit @entries, size, entry.vacant)
+  @deadlines.resize(size)
+  held: List<OrderId?> = List.filled_by(size, slot => {
+    if @entries[slot] == entry.vacant { none } else { some(@directory.order_at(u32(slot))) }
+  })
+
+  @directory = Directory.holding(held, capacity, salt)
+}
+
 // Returns the orders that had these slots.
 pub fn Slots.release_all(edit self, slots: [u32]) -> List<OrderId> {
   proved require @has_size(@entries.size) and slots.all_distinct(slot => slot)
@@ -93,6 +113,29 @@ pub spec fn Slots.is_vacant(self, slot: Int) -> Bool {
   @directory.order_in(slot) is none
     and @entries.get(slot) == entry.vacant
     and @deadlines.slots.get(slot) == no_deadline
+}
+
+// Each slot is vacant in all three tables, or else has both an order and an entry.
+pub spec fn Slots.are_in_step(self) -> Bool {
+  @has_size(@entries.size) and every slot, held in @entries {
+    @is_vacant(slot) or @directory.order_in(slot) is not none and held != entry.vacant
+  }
+}
+
+// Both have the same orders in the same slots. A slot that only one of them has is vacant.
+pub spec fn Slots.hold_the_same_as(self, before: Slots) -> Bool {
+  @has_size(@entries.size)
+    and @directory.size == before.directory.size
+    and (every slot in @entries.size..before.entries.size { before.is_vacant(slot) })
+    and every slot, held in @entries {
+      if slot < before.entries.size {
+        @directory.order_in(slot) == before.directory.order_in(slot)
+          and held == before.entries[slot]
+          and @deadlines.slots.get(slot) == before.deadlines.slots.get(slot)
+      } else {
+        @is_vacant(slot)
+      }
+    }
 }
 
 // Each saved order is in its own slot, and the other slots are vacant.

@@ -38,10 +38,13 @@ pub unique type Tracker {
   // Its attempts and workers have numbers that are below any later restart's.
   claim @next_serial - 1 <= numbers_through(@restart) and @next_worker <= numbers_through(@restart)
   claim every pub method { @restart == old @restart }
-  // The tracker never grows.
-  claim every pub method { @capacity() == old @capacity() and @id == old @id }
-  claim every pub method except [start, expire, abandon, apply] {
-    identical(@slots, old @slots) and @next_serial == old @next_serial
+  claim every pub method { @id == old @id }
+  // It never has more open orders than its capacity, and only the caller changes that.
+  claim @slots.directory.size <= @slots.directory.capacity
+  claim every pub method except [set_capacity] { @capacity() == old @capacity() }
+  claim every pub method except [start, expire, abandon, apply] { @next_serial == old @next_serial }
+  claim every pub method except [start, expire, abandon, apply, set_capacity] {
+    identical(@slots, old @slots)
   }
   // A batch stays seen until its own worker is removed, and a worker that's removed never returns.
   claim every number, _ in @windows { number < @next_worker }
@@ -72,6 +75,12 @@ pub StartRefusal is Shown {
       :full => "the tracker already has as many open orders as its capacity allows"
     }
   }
+}
+
+pub type CapacityRefusal = below_open_orders
+
+pub CapacityRefusal is Shown {
+  fn text(self) -> Text { "the tracker has more open orders than that capacity allows" }
 }
 
 // A batch that's :repeated has been counted or skipped already. One that's :too_early hasn't, and
@@ -188,6 +197,18 @@ fn Tracker.snapshot(self, now: MonotonicTime) -> Save {
 
 // How many orders may be open at once.
 pub fn Tracker.capacity(self) -> Capacity { @slots.directory.capacity }
+
+// Raises or lowers the capacity, which counts from the next start. A change takes time in
+// proportion to the larger of the two.
+pub fn Tracker.set_capacity(edit self, capacity: Capacity) fails CapacityRefusal {
+  claim fails == (capacity < old @open_orders())
+  claim if fails { identical(self, old self) } else { @capacity() == capacity }
+  claim @open_orders() == old @open_orders()
+  claim every order: OrderId { @attempt_at(order) == (old self).attempt_at(order) }
+
+  if capacity < @open_orders() { fail :below_open_orders }
+  @slots.set_capacity(capacity, @id)
+}
 
 pub fn Tracker.open_orders(self) -> Size { @slots.directory.size }
 

@@ -1,8 +1,14 @@
-import orderxor { Batch, RunNumber, Task, Worker }
+import orderxor { Batch, RunNumber, Task, Tracker, Worker }
 
 pub const far_off = MonotonicTime.distant_future()
 
 pub fn at(seconds: Int) -> MonotonicTime { MonotonicTime.distant_past() + 1s * seconds }
+
+pub fn tracker_and_worker() -> (Tracker, Worker) {
+  var tracker = Tracker.new(3, 7)
+  worker = Worker.new(tracker.add_worker())
+  (tracker, worker)
+}
 
 // Finishes a task, and returns a batch that reports it.
 pub fn report(edit worker: Worker, take task: Task) -> Batch {

@@ -54,3 +54,23 @@ test "a restored tracker takes no more room than the one that was saved" {
   for order in 0..100 { _ = tracker.start(u64(order), at(30)) }
   expect size_of(Tracker.restore(tracker.save(at(0)), at(0), 1)) <= size_of(tracker)
 }
+
+fn size_when_new(capacity: Int) -> Int {
+  var tracker = Tracker.new(capacity, 7)
+  _ = tracker.add_worker()
+  size_of(tracker)
+}
+
+test "with no orders open, a tracker at once takes what a new one of that capacity does" {
+  (before, after) = each((1_000_000, 10), (10, 4097))
+  var tracker = Tracker.new(before, 7)
+  _ = tracker.add_worker()
+  tracker.set_capacity(after)
+  expect size_of(tracker) == size_when_new(after)
+}
+
+test "setting the capacity that a tracker already has allocates nothing" {
+  var tracker = Tracker.new(1000, 7)
+  _ = tracker.start(100, far_off)
+  expect sim.bytes_allocated(() => tracker.set_capacity(1000)) == 0
+}

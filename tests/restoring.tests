@@ -1,11 +1,5 @@
 import orderxor { Batch, KnownWorker, Tracker, Worker }
-import ./helpers { at, far_off, received, report }
-
-fn tracker_and_worker() -> (Tracker, Worker) {
-  var tracker = Tracker.new(3, 7)
-  worker = Worker.new(tracker.add_worker())
-  (tracker, worker)
-}
+import ./helpers { at, far_off, received, report, tracker_and_worker }
 
 fn known(worker: Worker, oldest_missing: Int) -> KnownWorker {
   KnownWorker { id: worker.id, oldest_missing }
