@@ -76,6 +76,17 @@ pub fn Slots.set_capacity(edit self, capacity: Capacity, salt: u64) {
   @directory = Directory.holding(held, capacity, salt)
 }
 
+// Gives back the slots beyond the capacity, if the last straggler has left them.
+pub fn Slots.trim(edit self, salt: u64) {
+  proved require @are_in_step()
+  claim @directory.capacity == old @directory.capacity and @hold_the_same_as(old self)
+  claim @is_trimmed()
+
+  if @entries.size > @directory.capacity and @directory.stragglers == 0 {
+    @set_capacity(@directory.capacity, salt)
+  }
+}
+
 // Returns the orders that had these slots.
 pub fn Slots.release_all(edit self, slots: [u32]) -> List<OrderId> {
   proved require @has_size(@entries.size) and slots.all_distinct(slot => slot)
@@ -120,6 +131,12 @@ pub spec fn Slots.are_in_step(self) -> Bool {
   @has_size(@entries.size) and every slot, held in @entries {
     @is_vacant(slot) or @directory.order_in(slot) is not none and held != entry.vacant
   }
+}
+
+// There are only more slots than the capacity if one of the extra ones is in use.
+pub spec fn Slots.is_trimmed(self) -> Bool {
+  @entries.size == @directory.capacity
+    or any slot in @directory.capacity..@entries.size { not @is_vacant(slot) }
 }
 
 // Both have the same orders in the same slots. A slot that only one of them has is vacant.

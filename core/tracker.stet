@@ -200,11 +200,16 @@ pub fn Tracker.capacity(self) -> Capacity { @slots.directory.capacity }
 
 // Raises or lowers the capacity, which counts from the next start. A change takes time in
 // proportion to the larger of the two.
+//
+// A lower capacity gives the spare memory back, though an open order may hold some of it up. That's
+// given back by the first `apply` or `expire` to finish once the orders that are open now have
+// ended, if not sooner.
 pub fn Tracker.set_capacity(edit self, capacity: Capacity) fails CapacityRefusal {
   claim fails == (capacity < old @open_orders())
   claim if fails { identical(self, old self) } else { @capacity() == capacity }
   claim @open_orders() == old @open_orders()
   claim every order: OrderId { @attempt_at(order) == (old self).attempt_at(order) }
+  claim if succeeds { @slots.is_trimmed() }
 
   if capacity < @open_orders() { fail :below_open_orders }
   @slots.set_capacity(capacity, @id)
@@ -268,7 +273,11 @@ pub fn Tracker.expire(edit self, now: MonotonicTime) -> List<OrderId> {
     result.has(order) or @attempt_at(order) == (old self).attempt_at(order)
   }
 
-  @slots.release_all(@slots.deadlines.take_passed(now))
+  claim @slots.is_trimmed()
+
+  timed_out = @slots.release_all(@slots.deadlines.take_passed(now))
+  @slots.trim(@id)
+  timed_out
 }
 
 // Ends an order's attempt, whose reports are ignored from then on. Returns false if it wasn't open,
@@ -359,10 +368,13 @@ pub fn Tracker.apply(edit self, batch: Batch) -> List<OrderId> fails BatchRefusa
   }
 
   // An attempt's entry is only changed by reports that have its own serial number.
-  claim @slots.entries.size == old @slots.entries.size
+  claim @slots.entries.size <= old @slots.entries.size
   claim every slot, before in old @slots.entries {
-    @slots.entries[slot] == before or has_update_for(batch.updates, before.serial)
+    (@slots.entries.get(slot) else entry.vacant) == before
+      or has_update_for(batch.updates, before.serial)
   }
+
+  claim if succeeds { @slots.is_trimmed() }
 
   @admit(batch.worker, batch.sequence)
 
@@ -404,7 +416,9 @@ pub fn Tracker.apply(edit self, batch: Batch) -> List<OrderId> fails BatchRefusa
     entry.absorbing_adds_up(before, u32(slot), batch.updates)
   }
 
-  @slots.release_all(completed)
+  orders = @slots.release_all(completed)
+  @slots.trim(@id)
+  orders
 }
 
 // Gives up on a batch that's lost for good, so that its worker's later ones aren't held up. The

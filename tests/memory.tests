@@ -69,6 +69,41 @@ test "with no orders open, a tracker at once takes what a new one of that capaci
   expect size_of(tracker) == size_when_new(after)
 }
 
+type Ending = completes | times_out | is_abandoned
+
+test "a tracker that's never empty gives its spare memory back when its earlier orders end" {
+  var tracker = Tracker.new(5000, 7), worker = Worker.new(tracker.add_worker())
+  for order in 0..4999 { _ = tracker.start(u64(order), at(1)) }
+  last = tracker.start(4999, at(8))
+  expect tracker.expire(at(2)).size == 4999
+  tracker.set_capacity(10)
+
+  // These outlast it, and don't hold anything up, though they start with so much room to spare.
+  for order in 0..9 { _ = tracker.start(u64(order), far_off) }
+  if each(false, true) { tracker = Tracker.restore(tracker.save(at(2)), at(2), 1) }
+
+  match each(Ending.all) {
+    :completes => expect tracker.apply(report(edit worker, last)) == [4999]
+    :times_out => expect tracker.expire(at(9)) == [4999]
+    :is_abandoned => expect tracker.abandon(4999) and tracker.expire(at(2)).is_empty()
+  }
+
+  expect tracker.open_orders() == 9 and size_of(tracker) == size_when_new(10)
+}
+
+test "lowering at once gives back the room above the most orders that were ever open" {
+  var tracker = Tracker.new(1_000_000, 7)
+  _ = tracker.add_worker()
+  for order in 0..100 { _ = tracker.start(u64(order), far_off) }
+  for order in 0..99 { expect tracker.abandon(u64(order)) }
+  tracker.set_capacity(10)
+  expect size_of(tracker) == size_when_new(100)
+
+  expect tracker.abandon(99)
+  tracker.set_capacity(10)
+  expect size_of(tracker) == size_when_new(10)
+}
+
 test "setting the capacity that a tracker already has allocates nothing" {
   var tracker = Tracker.new(1000, 7)
   _ = tracker.start(100, far_off)
