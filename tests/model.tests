@@ -25,7 +25,13 @@ data Heard {
 }
 
 // A save, and all that the model takes it to hold.
-data Saved { bytes: List<u8>, now: Int, open: Map<u64, OpenOrder>, heard: List<Heard> }
+data Saved {
+  bytes: List<u8>,
+  now: Int,
+  capacity: Int,
+  open: Map<u64, OpenOrder>,
+  heard: List<Heard>,
+}
 
 type World {
   capacity: Int,
@@ -55,6 +61,7 @@ type Step =
   | remove_worker(u8)
   | save
   | restore(u8, u8)
+  | set_capacity(u8)
 
 // It begins with two workers, and has two more orders than there's room for.
 fn World.new(id: u64, capacity: Int) -> World {
@@ -85,6 +92,7 @@ fn World.step(edit self, step: Step) {
     :restore(save, time) => if @saves.size > 0 {
       @restore(@saves.size - 1 - Int(save) % @saves.size, time)
     }
+    :set_capacity(room) => @set_capacity(Int(room) % @order_count + 1)
   }
 
   @compare_open_orders()
@@ -103,7 +111,7 @@ fn World.compare_workers(self) {
 }
 
 fn World.compare_open_orders(self) {
-  expect @tracker.open_orders() == @open.size
+  expect @tracker.open_orders() == @open.size and @tracker.capacity() == @capacity
   for order in 0..@order_count { expect @tracker.is_open(u64(order)) == @open.has(u64(order)) }
 }
 
@@ -217,7 +225,13 @@ fn World.remove_worker(edit self, worker: Int) {
 fn World.save(edit self) {
   bytes = @tracker.save(at(@now))
   expect bytes.size <= 64 * (@open.size + @desks.count(desk => desk.heard.is_known)) + 256
-  @saves.push(Saved { bytes, now: @now, open: @open, heard: @desks.map(desk => desk.heard) })
+  @saves.push(Saved {
+    bytes,
+    now: @now,
+    capacity: @capacity,
+    open: @open,
+    heard: @desks.map(desk => desk.heard),
+  })
 }
 
 // Only the tracker goes back. The workers, tasks and batches carry on, whenever they were made.
@@ -226,10 +240,20 @@ fn World.restore(edit self, position: Int, now: Int) {
   @restart += 1
   @now = now
   @tracker = Tracker.restore(saved.bytes, at(now), @restart)
+  @capacity = saved.capacity
   @open = saved.open
   for _, edit order in @open { order.deadline = max(0, now + order.deadline - saved.now) }
   for worker, edit desk in @desks {
     desk.heard = saved.heard.get(worker) else Heard { is_known: false }
+  }
+}
+
+fn World.set_capacity(edit self, capacity: Int) {
+  if capacity < @open.size {
+    expect @tracker.set_capacity(capacity) fails :below_open_orders
+  } else {
+    @tracker.set_capacity(capacity)
+    @capacity = capacity
   }
 }
 
@@ -332,6 +356,23 @@ test "the package agrees with a plain model through restarts and crashes" (seed:
   world.drain()
 }
 
+test "the package agrees with a plain model as its capacity changes" (seed: u64) {
+  var rng = random.new(seed), world = World.new(seed, 12)
+  for _ in 0..1500 {
+    (pick, time) = (u8(rng.below(256)), u8(rng.below(256)))
+    match rng.below(200) {
+      0..=3 => world.step(:set_capacity(pick))
+      4..=7 => world.set_capacity(max(1, world.open.size))  // As low as it can go.
+      8..=9 => for order in 0..world.order_count { world.step(:start(u8(order), time)) }
+      10..=13 => world.step(:save)
+      14..=15 => world.step(:restore(pick % 3, time))
+      else => world.step(ordinary_step(edit rng))
+    }
+  }
+
+  world.drain()
+}
+
 test "the package agrees with a plain model on which batch is missing" {
   lost = each(0, 1, 63, 64, 70)
   var world = World.new(7, 140)
@@ -350,7 +391,7 @@ test "the package agrees with a plain model on which batch is missing" {
 // The slots span two groups of deadlines. Each call ends up to hundreds of orders, far more than
 // the tracker prefetches, and the next round reuses their slots in a scrambled order.
 test "the package agrees with a plain model with thousands of orders" {
-  (seed, crashes) = (each(1, 2, 3), each(false, true))
+  (seed, crashes, resizes) = (each(1, 2, 3), each(false, true), each(false, true))
   var rng = random.new(seed), world = World.new(u64(seed), 4200)
   for _ in 0..5 {
     for order in 0..world.order_count { world.start(u64(order), world.now + rng.below(4)) }
@@ -367,6 +408,7 @@ test "the package agrees with a plain model with thousands of orders" {
     }
 
     world.step(:tick)
+    if resizes { world.set_capacity(world.open.size + 1 + rng.below(500)) }
   }
 
   world.drain()
