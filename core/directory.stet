@@ -289,6 +289,18 @@ pub spec fn Directory.used_before(self, end: Int) -> Int {
   @places[..end].count(place => place.is_used())
 }
 
+// A list of each slot's order has as many orders as the directory, if it stops after the last one.
+pub proof fn listing_keeps_the_size(directory: Directory, held: [OrderId?]) {
+  require every slot, order in held { order == directory.order_in(slot) }
+  require every slot in held.size..directory.slot_count() { directory.order_in(slot) is none }
+  claim held.count(order => order is not none) == directory.size
+
+  end = min(held.size, directory.slot_count())
+  prove held[..end].count(order => order is not none) == directory.used_before(end)
+  prove held[end..].count(order => order is not none) == 0
+  prove directory.places[end..].count(place => place.is_used()) == 0
+}
+
 // Which chain a slot is in, and where. A slot that's nearer the chain's head is higher.
 spec data Place { chain: Int, height: Int }
 

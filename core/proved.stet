@@ -10,7 +10,7 @@ import ./ids
 import ./owed as flow { Sent, is_awaited, owed }
 import ./tally { Tally }
 import ./task { Attempt, OrderId, RunNumber, Serial, Task, TrackerId, Update, total_for }
-import ./tracker { BatchRefusal, RestoreRefusal, StartRefusal, Tracker }
+import ./tracker { BatchRefusal, CapacityRefusal, RestoreRefusal, StartRefusal, Tracker }
 import ./window { Sequence }
 import ./worker { Worker, WorkerId }
 
@@ -285,6 +285,10 @@ pub fn Shop.expire(edit self, now: MonotonicTime) { @ended.extend(@tracker.expir
 
 pub fn Shop.abandon(edit self, order: OrderId) {
   if @tracker.abandon(order) { @ended.push(order) }
+}
+
+pub fn Shop.set_capacity(edit self, capacity: Capacity) fails CapacityRefusal {
+  @tracker.set_capacity(capacity)
 }
 
 pub fn Shop.add_worker(edit self) {

@@ -12,6 +12,8 @@ test "a shop's order completes at its last report, which isn't its last task's" 
   }
 
   expect shop.deliver(1).is_empty()
+  shop.set_capacity(2)
+  expect shop.tracker.capacity() == 2
   if each(false, true) {
     shop.restart(MonotonicTime.distant_past(), MonotonicTime.distant_past(), 1)
     expect shop.tracker.restart == 1

@@ -73,6 +73,7 @@ pub fn Slots.set_capacity(edit self, capacity: Capacity, salt: u64) {
     if @entries[slot] == entry.vacant { none } else { some(@directory.order_at(u32(slot))) }
   })
 
+  proof directory.listing_keeps_the_size(@directory, held)
   @directory = Directory.holding(held, capacity, salt)
 }
 
@@ -159,6 +160,7 @@ pub spec fn Slots.hold_the_same_as(self, before: Slots) -> Bool {
 pub spec fn Slots.hold(self, save: Save, now: MonotonicTime) -> Bool {
   @has_size(@entries.size)
     and @directory.capacity == save.capacity
+    and @is_trimmed()
     and @directory.size == save.orders.size
     and (every saved in save.orders {
       @directory.order_in(saved.slot) == saved.order

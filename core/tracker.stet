@@ -39,9 +39,10 @@ pub unique type Tracker {
   claim @next_serial - 1 <= numbers_through(@restart) and @next_worker <= numbers_through(@restart)
   claim every pub method { @restart == old @restart }
   claim every pub method { @id == old @id }
-  // It never has more open orders than its capacity, and only the caller changes that.
-  claim @slots.directory.size <= @slots.directory.capacity
-  claim every pub method except [set_capacity] { @capacity() == old @capacity() }
+  // The tracker never grows by itself. Directory claims that its orders are within its capacity.
+  claim every pub method except [set_capacity] {
+    @capacity() == old @capacity() and @slots.entries.size <= old @slots.entries.size
+  }
   claim every pub method except [start, expire, abandon, apply] { @next_serial == old @next_serial }
   claim every pub method except [start, expire, abandon, apply, set_capacity] {
     identical(@slots, old @slots)
@@ -119,6 +120,7 @@ pub data KnownWorker { id: WorkerId, oldest_missing: Sequence }
 // tracker, and it seeds the task ids.
 pub fn Tracker.new(capacity: Capacity, id: TrackerId) -> Tracker {
   claim result.id == id and result.capacity() == capacity and result.open_orders() == 0
+  claim result.slots.has_size(capacity)
   claim every order: OrderId { result.attempt_at(order) is none }
   claim every worker: WorkerId { not result.knows(worker) }
 
@@ -210,6 +212,7 @@ pub fn Tracker.set_capacity(edit self, capacity: Capacity) fails CapacityRefusal
   claim @open_orders() == old @open_orders()
   claim every order: OrderId { @attempt_at(order) == (old self).attempt_at(order) }
   claim if succeeds { @slots.is_trimmed() }
+  claim if succeeds and @open_orders() == 0 { @slots.has_size(capacity) }
 
   if capacity < @open_orders() { fail :below_open_orders }
   @slots.set_capacity(capacity, @id)
@@ -232,6 +235,7 @@ pub fn Tracker.start(edit self, order: OrderId, deadline: MonotonicTime) -> Task
     == ((old self).attempt_at(order) is none and old @open_orders() == @capacity())
   claim if fails { identical(self, old self) }
   claim if succeeds { old @next_serial <= result.attempt.serial < @next_serial }
+  claim if succeeds { result.attempt.slot < @capacity() }  // So it holds up no spare memory.
   claim if succeeds {
     result.order == order and result.tracker == @id and result.children == tally.zero
   }
@@ -368,7 +372,6 @@ pub fn Tracker.apply(edit self, batch: Batch) -> List<OrderId> fails BatchRefusa
   }
 
   // An attempt's entry is only changed by reports that have its own serial number.
-  claim @slots.entries.size <= old @slots.entries.size
   claim every slot, before in old @slots.entries {
     (@slots.entries.get(slot) else entry.vacant) == before
       or has_update_for(batch.updates, before.serial)
