@@ -298,7 +298,6 @@ pub proof fn listing_keeps_the_size(directory: Directory, held: [OrderId?]) {
   end = min(held.size, directory.slot_count())
   prove held[..end].count(order => order is not none) == directory.used_before(end)
   prove held[end..].count(order => order is not none) == 0
-  prove directory.places[end..].count(place => place.is_used()) == 0
 }
 
 // Which chain a slot is in, and where. A slot that's nearer the chain's head is higher.
