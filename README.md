@@ -53,6 +53,7 @@ it with `stet build demo/main.stet -o tmp/demo`.
 | `tracker.save(now)` | Returns the tracker as bytes, and leaves it unchanged. |
 | `Tracker.restore(save, now, restart_number)` | Returns a tracker that carries on from a save. Fails with `:not_a_save` or `:bad_restart_number`. |
 | `tracker.is_open(order)`, `tracker.open_orders()` | Say which orders are open, and how many. |
+| `tracker.capacity()`, `tracker.set_capacity(capacity)` | Say how many orders may be open, and change that. A change fails with `:below_open_orders`. |
 
 The package has no ports, so the queues, threads and clock are yours. Workers share nothing with the
 tracker or each other. To send a value to another process, use `task.into_bytes()`,
@@ -104,6 +105,29 @@ The cost is that **if two runs ever differ, the order may complete with work und
 run's child can stand in for a different child of the other.
 
 With either choice, if two runs of one task are both reported, the order may time out.
+
+## Changing the capacity
+`tracker.set_capacity(capacity)` raises or lowers the capacity of a running tracker, and counts from
+the next start. It takes any capacity that `Tracker.new` does, from 1 to 2^32 - 1. One that's below
+the number of open orders is refused as `:below_open_orders`, and nothing changes. Open orders,
+workers, tasks and batches all carry on as they were.
+
+**Lowering gives the spare memory back,** so that the tracker again takes six words for each order
+that it has room for:
+- **With no orders open,** that happens at once.
+- **Otherwise it happens when the orders that were open at the lowering have ended,** if not sooner.
+  The `apply` or `expire` that ends the last of them does it. If that one is abandoned, it's the
+  next `expire`, or the next `apply` that accepts its batch. Orders that start after the lowering
+  never hold it up, so the tracker needn't ever be empty.
+
+The wait is because an order's tasks name its place in the tracker, so it can't be moved. The
+lowering itself gives back the spare room above the last place that's in use. A single order can
+hold up the rest for as long as it's open, so give your orders deadlines, or abandon one that's
+stuck.
+
+A change takes time in proportion to the tracker's room, and so does the one call that gives the
+memory back. Each needs more memory while it runs, since it builds new tables before it frees the
+old ones.
 
 ## Saving and restoring
 Save the tracker every few seconds, and restore it after a deploy or a crash, while the workers and
@@ -160,7 +184,7 @@ capacity. It has a checksum, and bytes that were cut short, added to or changed 
 
 The restored tracker has the saved id, capacity, open orders, progress and workers, and knows just
 which batches had been applied or skipped. Its workers keep their ids, and can finish tasks from
-before or after the restart.
+before or after the restart. If open orders were holding up spare memory, they still do.
 
 The new clock needn't have anything to do with the old one. Each order has the time left that it had
 at the save, or is overdue by as much, so downtime doesn't count. One that never times out still
@@ -190,6 +214,7 @@ A restore undoes all that the old tracker did after the save:
 - **Workers that were removed since are known again.** So keep a removed worker's batches until a
   save from after its removal is stored.
 - **Batches that were applied or skipped since are accepted again.** Skip a lost one again.
+- **A capacity that was set since is forgotten.** Set it again, or store a save after the change.
 
 ## Speed
 test/million.stet keeps a million orders open, and finishes their 7 million tasks in a random order.
@@ -209,11 +234,14 @@ test/restarting.stet saves a million open orders in about 70 ms and 27 MB, and r
 about 160 ms. With large order ids and a high restart number, each takes about 200 ms, and the save
 41 MB.
 
+test/resizing.stet changes the capacity between one million and two million, with a million orders
+open, in about 40 ms.
+
 ## What's proved
 **Over a whole run.** core/proved.stet makes the real calls on a tracker and all of its tasks,
 workers and batches. These hold after any number of them, with tasks sent on as bytes and read with
-any run numbers, batches arriving in any order and any number of times, and the tracker saved and
-restored at any point, with nothing between:
+any run numbers, batches arriving in any order and any number of times, the capacity changed at any
+point, and the tracker saved and restored at any point, with nothing between:
 - An order is never left open once all of its tasks have been reported, in batches that were
   applied.
 - Each attempt ends once. An order has completed, timed out or been abandoned exactly as often as it
@@ -229,6 +257,11 @@ an id, and only a batch that was really sent is skipped.
 **For each call,** whatever the caller does:
 - `start` is refused exactly when the order is open or the tracker is full. Otherwise it opens an
   attempt with a serial number that the tracker has never used, and changes no other order.
+- A tracker never has more open orders than its capacity, and it's full exactly when it has that
+  many.
+- `set_capacity` is refused exactly when more orders than that are open, and then changes nothing.
+  Otherwise the tracker has that capacity, and the same id, restart number, open orders, progress,
+  deadlines and workers, and has seen the same batches. No other call changes the capacity.
 - `expire` ends and returns just the orders whose deadlines are earlier than now, each once.
   `abandon` ends just the order that it's given. No call changes an open attempt's deadline.
 - `apply` adds each update to its own attempt, ignores those for attempts that have ended, and
@@ -247,11 +280,15 @@ an id, and only a batch that was really sent is skipped.
   number, apart from the ids that it will give its next children.
 - `workers` lists just the known workers, in the order they were added, each with its oldest batch
   that's neither applied nor skipped.
-- A tracker's slots are fixed in number. Starting or abandoning an order never allocates, which the
-  compiler checks in this project's builds, but not in yours.
+- Only `set_capacity` adds slots to a tracker. After `expire`, or a change or a batch that's
+  accepted, it has just as many as its capacity, unless an open order is in one beyond that. No
+  order ever starts in such a slot. How many bytes the slots take is only tested.
+- Starting or abandoning an order never allocates, which the compiler checks in this project's
+  builds, but not in yours.
 
 **For a restore,** which makes a new tracker, and so can undo what those calls did after the save:
-- No bytes make it panic, so long as there's memory for the saved capacity.
+- No bytes make it panic, so long as there's memory for the saved capacity, and for any spare room
+  that the saved orders hold up.
 - A tracker's own save is always read back. It's refused exactly when the restart number is over
   1,000,000 or no higher than that tracker's, and for that reason.
 - The restored tracker has the same id, capacity, open orders, progress and workers, and has seen
@@ -274,7 +311,8 @@ have to be trusted.
 
 The whole package also runs beside a plain model that lists every task (tests/model.tests), which
 checks that each order completes at its last report and no sooner. It has late, repeated, early and
-skipped batches, timeouts, retries, workers that come and go, and up to 4,200 open orders.
+skipped batches, timeouts, retries, workers that come and go, changes of capacity, and up to 4,200
+open orders.
 
 **That a saved order completes at its last report after a crash is only tested,** since the proof
 over a whole run has nothing between a save and its restore. The model goes on working after its
@@ -292,8 +330,9 @@ sooner.
 tests/running_again.tests checks that with a fixed number, tasks that run again in the same way
 never complete an order early, and that it does complete if each id is finished once.
 
-tests/memory.tests checks that an order takes six words, and that neither the tracker nor a worker
-grows with an order's tasks. Other tests cover damaged bytes, an earlier version's bytes, a restart
-and a million orders. They also check that a worker's searches stay short, that a task can't be read
-without a run number, and that a task, a worker or a tracker can't be copied. The times above were
-measured by hand. All that's checked is that a million orders save, and restore, in under a second.
+tests/memory.tests checks that an order takes six words, also once a lowering has given its memory
+back, and that neither the tracker nor a worker grows with an order's tasks. Other tests cover
+damaged bytes, an earlier version's bytes, a restart and a million orders. They also check that a
+worker's searches stay short, that a task can't be read without a run number, and that a task, a
+worker or a tracker can't be copied. The times above were measured by hand. All that's checked is
+that a million orders save, restore, and have their capacity changed, each in under a second.

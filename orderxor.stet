@@ -3,7 +3,8 @@
 //
 // A Tracker starts an order and returns its first Task. A Task may spawn more. Workers finish
 // tasks, and merge their reports into Batches. The Tracker applies those, and returns the orders
-// that they complete. It also says which orders have timed out, and can be saved and restored.
+// that they complete. It also says which orders have timed out, can be given a new capacity, and
+// can be saved and restored.
 
 pub module
 
