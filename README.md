@@ -238,70 +238,81 @@ test/resizing.stet changes the capacity between one million and two million, wit
 open, in about 40 ms.
 
 ## What's proved
+An *attempt* is one start of an order, and a *report* is what a finished task leaves. A batch is
+*seen* once it's been applied or skipped.
+
 **Over a whole run.** core/proved.stet makes the real calls on a tracker and all of its tasks,
 workers and batches. These hold after any number of them, with tasks sent on as bytes and read with
 any run numbers, batches arriving in any order and any number of times, the capacity changed at any
-point, and the tracker saved and restored at any point, with nothing between:
+point, and the tracker restored at any point from a save that it has just made:
 - An order is never left open once all of its tasks have been reported, in batches that were
   applied.
 - Each attempt ends once. An order has completed, timed out or been abandoned exactly as often as it
   was started, apart from the one attempt that may still be open.
-- A batch completes an order exactly when that attempt's remaining reports add up to a zero checksum
-  and a zero count. No other attempt's reports come into it, not even the same order's.
-- No batch counts twice, and one that hasn't been applied or skipped is never taken for a repeat.
+- Applying a batch completes an order exactly when its attempt has no reports still to come, or
+  those to come cancel out in both checksum and count. That they almost never cancel is only tested.
+  No other attempt's reports come into it, not even the same order's.
+- No batch counts twice, and one that hasn't been seen is never taken for a repeat.
 
 That proof stops at what a caller has to get right. It supposes that a task's bytes are read once at
 most, each worker id goes to one Worker, tasks and batches arrive undamaged, no two trackers share
 an id, and only a batch that was really sent is skipped.
 
-**For each call,** whatever the caller does:
+**For each call,** even if the caller gets those wrong:
 - `start` is refused exactly when the order is open or the tracker is full. Otherwise it opens an
-  attempt with a serial number that the tracker has never used, and changes no other order.
+  attempt with a number that the tracker has never used, and changes no other order.
 - A tracker never has more open orders than its capacity, and it's full exactly when it has that
   many.
-- `set_capacity` is refused exactly when more orders than that are open, and then changes nothing.
-  Otherwise the tracker has that capacity, and the same id, restart number, open orders, progress,
-  deadlines and workers, and has seen the same batches. No other call changes the capacity.
+- `set_capacity` is refused exactly when more orders are open than the new capacity, and then
+  changes nothing. Otherwise the tracker has that capacity, and the same id, restart number, open
+  orders, progress, deadlines, workers and seen batches. No other call changes the capacity.
+- Only `set_capacity` adds room to a tracker, and an order always starts within the capacity. After
+  an `expire`, or an `apply` or `set_capacity` that's accepted, no room is left beyond the capacity,
+  unless an open order is still there. That's about the latest capacity alone, and not about when an
+  earlier lowering's room comes back. How many bytes the room takes is only tested.
 - `expire` ends and returns just the orders whose deadlines are earlier than now, each once.
   `abandon` ends just the order that it's given. No call changes an open attempt's deadline.
-- `apply` adds each update to its own attempt, ignores those for attempts that have ended, and
+- `apply` counts each report toward its own attempt, ignores those for attempts that have ended, and
   returns just the orders whose checksum and count both reach zero, each once.
-- A batch is accepted or skipped exactly when it's new, from a known worker and within that worker's
-  window. That marks it as seen, and no other. A refusal changes nothing and gives the right reason,
-  and `:too_early` holds the oldest missing batch.
+- A batch is accepted or skipped exactly when it's unseen, from a known worker, and less than 64
+  ahead of that worker's oldest missing batch. That marks it as seen, and no other. A refusal
+  changes nothing and gives the right reason, and `:too_early` holds the oldest missing batch.
 - A batch stays seen until its own worker is removed. No worker id is issued twice, and a worker
   that was removed stays removed.
+- `workers` lists just the known workers, in the order they were added, each with its oldest batch
+  that hasn't been seen.
 - `spawn` gives a different id to each of the first 2^64 children that one run of a task spawns.
 - Two readings of the same bytes give their nth child the same id exactly when they have the same
   run number. That other children of different runs differ rests on chance, and is only tested.
-- A worker adds each report to its own attempt's update, and has one update for each attempt. A
-  flush hands them all over, under the next number.
+- A worker merges its reports into one update for each attempt, and loses none. A flush hands them
+  all over, in a batch with the next number.
 - Batches and worker ids read back from their bytes as they were. So does a task, with any run
   number, apart from the ids that it will give its next children.
-- `workers` lists just the known workers, in the order they were added, each with its oldest batch
-  that's neither applied nor skipped.
-- Only `set_capacity` adds slots to a tracker. After `expire`, or a change or a batch that's
-  accepted, it has just as many as its capacity, unless an open order is in one beyond that. No
-  order ever starts in such a slot. How many bytes the slots take is only tested.
 - Starting or abandoning an order never allocates, which the compiler checks in this project's
   builds, but not in yours.
 
 **For a restore,** which makes a new tracker, and so can undo what those calls did after the save:
-- No bytes make it panic, so long as there's memory for the saved capacity, and for any spare room
-  that the saved orders hold up.
-- A tracker's own save is always read back. It's refused exactly when the restart number is over
-  1,000,000 or no higher than that tracker's, and for that reason.
-- The restored tracker has the same id, capacity, open orders, progress and workers, and has seen
-  the same batches. Each deadline moves by the clock's shift, as far as the clock's range allows,
-  and an order that never times out still never does.
-- Whatever a tracker with a lower restart number did, none of its worker ids is issued again. Its
-  attempts that aren't in the save have serial numbers that no open attempt has or will have, and a
-  report only changes the attempt that has its serial number.
+- No bytes make it panic.
+- A tracker's own save is never taken for a damaged one. It's refused, as `:bad_restart_number`,
+  exactly when that number is over 1,000,000 or no higher than the saved tracker's.
+- The restored tracker has the same id, capacity, open orders, progress, workers and seen batches.
+  Each deadline moves by the clock's shift, as far as the clock's range allows, and an order that
+  never times out still never does.
+- So long as each restore has a higher restart number, no worker id is issued again, and an earlier
+  attempt that isn't in the save stays ended: its reports never change any order.
 
-Every loop ends, and no index or sum can fail. There are five calls of `panic`: two for the limits
-on attempts and workers between restarts, two for counters that take 2^63 batches to run out, and
-one for a worker with 2^32 updates pending. `stet add` also mentions 3 loops that may not terminate,
-since it doesn't run the proofs that they end.
+**What can still stop your program.** Every loop ends, and no index or sum can fail. (`stet add`
+mentions 3 loops that may not terminate, since it doesn't run the proofs that they end.) That leaves
+these, which none of the rules above covers:
+- **Running out of memory ends the process.** `Tracker.new`, `set_capacity` and `restore` don't
+  refuse a capacity that's too large for the machine. A restore also needs any spare room that the
+  saved orders hold up.
+- **A number that's out of range panics in your call,** and isn't refused. That's a capacity outside
+  1 to 2^32 - 1, as in `set_capacity(tracker.open_orders())` on an empty tracker, or a negative
+  batch number.
+- **The package has five calls of `panic`:** two for the limits on attempts and workers between
+  restarts, two for counters that take 2^63 batches to run out, and one for a worker with 2^32
+  updates pending.
 
 ## What's only tested
 **That an order doesn't complete early rests on chance.** It would if its counts balanced while the
