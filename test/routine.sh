@@ -1,12 +1,15 @@
 #!/bin/sh
-# Runs README.md's routine for saving and restoring through two crashes, since users will copy it.
+# Checks that README.md's routine for saving and restoring is the one that's tested, since users will
+# copy it. Then runs it through two crashes, on a real disk.
 set -eu
 
-mkdir -p tmp/routine
-sed -n '/^import io$/,/^```$/p' README.md | sed -e '$d' -e 's|shop/orderxor {|orderxor { Worker,|' \
-  > tmp/routine.stet
+sed -n '/^import io$/,/^```$/p' README.md | sed -e '$d' -e 's|shop/orderxor|orderxor|' \
+  | diff - demo/routine.stet
 
-cat >> tmp/routine.stet <<'END'
+mkdir -p tmp/routine
+cat > tmp/routine.stet <<'END'
+import orderxor { Batch, Worker }
+import /demo/routine { discard, first_start, restart, store, to_resend }
 
 fn main() {
   var tracker = first_start(), worker = Worker.new(tracker.add_worker()), kept = List<Batch>()
