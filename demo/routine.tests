@@ -2,6 +2,7 @@
 
 import orderxor { OrderId, Task, Worker }
 import system { FakeDisk }
+import tasks
 
 with Fs, Disk, FileInfo, FileControl = FakeDisk.new()
 
@@ -46,6 +47,13 @@ fn Service.report(edit self, take task: Task) -> List<OrderId> {
   @send()
 }
 
+fn Service.expire_after(edit self, wait: Duration) -> List<OrderId> {
+  _ = tasks.sleep(wait)
+  timed_out = @tracker.expire(Clock.monotonic())
+  @record_endings(timed_out)
+  timed_out
+}
+
 fn Service.abandon(edit self, order: OrderId) {
   expect @tracker.abandon(order)
   @record_endings([order])
@@ -62,6 +70,38 @@ fn Service.crash(edit self, time_limit: Duration = 1h) -> List<Task> {
   }
 
   afresh
+}
+
+fn only_task(take afresh: List<Task>, order: OrderId) -> Task {
+  expect afresh.map(task => task.order) == [order]
+  afresh.remove(0)
+}
+
+test "an order that completed after the save doesn't time out, or complete again" {
+  var service = Service.new()
+  task = service.start(100, 2s)
+  _ = service.start(101, 2s)
+  service.save()
+  expect service.report(task) == [100]
+
+  expect service.crash().is_empty()
+  expect service.expire_after(3s) == [101]
+  expect service.send().is_empty()
+}
+
+test "an attempt that was given up after the save doesn't stand in for its retry" {
+  var service = Service.new(), stale = List<Task>()
+  stale.push(service.start(100, 2s))
+  service.save()
+  if each(true, false) { service.abandon(100) } else { expect service.expire_after(3s) == [100] }
+
+  var latest = service.start(100)
+  for _ in 0..each(1, 2) {
+    stale.push(replace(edit latest, only_task(service.crash(), 100)))
+  }
+
+  for task in take stale { expect service.report(task).is_empty() }
+  expect service.report(latest) == [100]
 }
 
 test "a retry that's in the save keeps its progress" {
