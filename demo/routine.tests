@@ -1,6 +1,7 @@
 // routine.stet is README.md's routine for saving and restoring, as test/routine.sh checks.
 
 import orderxor { OrderId, Task, Worker }
+import random
 import system { FakeDisk }
 import tasks
 
@@ -115,4 +116,142 @@ test "a retry that's in the save keeps its progress" {
 
   expect service.crash().is_empty()
   expect service.report(e) == [100]
+}
+
+// A plain model of what the user should see. It numbers the attempts for itself, and never takes an
+// ending back.
+type World {
+  service: Service,
+  open: Map<OrderId, Attempt> = Map(),
+  running: List<Running> = [],
+  saves: List<Saved> = [],  // Those that might be restored.
+  attempt_count: Int = 0,
+}
+
+data Attempt { number: Int, ticks_left: Int }
+type Running { task: Task, attempt: Int }
+data Saved { bytes: List<u8>, open: Map<OrderId, Attempt> }
+
+// Each number picks one of the orders, tasks or saves that there are.
+type Step =
+  | start(u8)
+  | spawn(u8)
+  | finish(u8)
+  | send
+  | abandon(u8)
+  | tick
+  | save
+  | save_and_keep_older
+  | crash(u8)
+
+const order_count = 4
+const tick = 1h
+const ticks_allowed = 2
+const time_allowed = tick * ticks_allowed + tick / 2
+
+fn World.new() -> World {
+  var world = World { service: Service.new() }
+  world.step(:save)
+  world
+}
+
+fn World.step(edit self, step: Step) {
+  match step {
+    :start(pick) => @start(u64(pick % order_count))
+    :spawn(pick) => if @running.size > 0 {
+      edit parent = @running[Int(pick) % @running.size]
+      child = Running { task: parent.task.spawn(), attempt: parent.attempt }
+      @running.push(child)
+    }
+    :finish(pick) => if @running.size > 0 {
+      @service.finish(@running.remove(Int(pick) % @running.size).task)
+    }
+    :send => {
+      busy = @running.map(running => running.attempt)
+      expect @service.send().sorted() == @end_orders(attempt => not busy.has(attempt.number))
+    }
+    :abandon(pick) => {
+      order = u64(pick % order_count)
+      if @open.swap_remove(order) is not none { @service.abandon(order) }
+    }
+    :tick => {
+      for _, edit attempt in @open { attempt.ticks_left -= 1 }
+      expect @service.expire_after(tick).sorted() == @end_orders(attempt => attempt.ticks_left < 0)
+    }
+    :save => {
+      @service.tracker.set_capacity(max(1, @open.size))
+      @service.save()
+      @saves = [@latest_save()]
+    }
+    :save_and_keep_older => {
+      _ = store(@service.tracker)
+      @saves.push(@latest_save())
+    }
+    :crash(pick) => @crash(@saves[Int(pick) % @saves.size])
+  }
+
+  expect @service.tracker.open_orders() == @open.size
+  expect @open.all((order, _) => @service.tracker.is_open(order))
+}
+
+// The capacity is kept tight, so that a save often has too little room for the lost orders.
+fn World.start(edit self, order: OrderId) {
+  if @open.has(order) { return }
+  @service.tracker.set_capacity(@open.size + 1)
+  task = @service.start(order, time_allowed)
+  @begin(task)
+}
+
+fn World.begin(edit self, take first: Task) {
+  @attempt_count += 1
+  @open[first.order] = Attempt { number: @attempt_count, ticks_left: ticks_allowed }
+  @running.push(Running { task: first, attempt: @attempt_count })
+}
+
+fn World.end_orders(edit self, has_ended: fn(Attempt) -> Bool) -> List<OrderId> {
+  ended = @open.filter_map((order, attempt) => if has_ended(attempt) { some(order) } else { none })
+  @open.retain((_, attempt) => not has_ended(attempt))
+  ended.sorted()
+}
+
+fn World.latest_save(self) -> Saved { Saved { bytes: io.read("tracker.save"), open: @open } }
+
+// An open attempt carries on if that very attempt is in the save. Otherwise it's started afresh.
+fn World.crash(edit self, saved: Saved) {
+  var lost = List<OrderId>()
+  for order, edit attempt in @open {
+    if saved.open.get(order) is some(then) and then.number == attempt.number {
+      attempt = then
+    } else {
+      lost.push(order)
+    }
+  }
+
+  io.save("tracker.save", saved.bytes)
+  afresh = @service.crash(time_allowed)
+  expect afresh.map(task => task.order).sorted() == lost.sorted()
+  for task in take afresh { @begin(task) }
+}
+
+test "the routine agrees with a model in which no ending is undone" (steps: List<Step>) {
+  var world = World.new()
+  for step in steps { world.step(step) }
+}
+
+test "the routine agrees with that model over a long run" (seed: u64) {
+  var rng = random.new(seed), world = World.new()
+  for _ in 0..150 {
+    pick = u8(rng.below(256))
+    world.step(match rng.below(20) {
+      0..=3 => :start(pick)
+      4..=5 => :spawn(pick)
+      6..=10 => :finish(pick)
+      11..=12 => :send
+      13 => :abandon(pick)
+      14 => :tick
+      15 => :save
+      16..=17 => :save_and_keep_older
+      else => :crash(pick)
+    })
+  }
 }
