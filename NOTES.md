@@ -34,6 +34,9 @@ ending or a batch that was undone doesn't count.
     restart number, open orders and workers, so the rules above hold across it.
 15. Lowering the capacity gives the spare memory back: at once if no orders are open, and otherwise
     without the tracker ever having to be empty.
+16. For a caller who follows README.md's routine, an attempt whose ending was recorded never ends
+    again or affects its retry, however often they restore. An order that should be open, but whose
+    attempt was lost, is started afresh, and other saved orders keep their progress.
 
 ## Other rules that a user would notice
 - An order is still on time at its deadline exactly. One whose deadline is `distant_future()` never

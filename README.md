@@ -131,13 +131,26 @@ old ones.
 
 ## Saving and restoring
 Save the tracker every few seconds, and restore it after a deploy or a crash, while the workers and
-queues keep running. This is the whole routine:
+queues keep running. A save can't know what came after it, so the routine also relies on your own
+record of starts and endings. After a restore:
+- **An attempt whose ending you've recorded stays ended,** whether it completed, timed out or was
+  abandoned.
+- **An order that should be open, but whose attempt was lost, is started afresh.** The lost
+  attempt's reports are ignored, though its tasks may still run, so make those safe to repeat.
+- **Other saved orders keep their progress.**
+
+This is the whole routine:
 
 ```stet
 import io
-import shop/orderxor { Batch, KnownWorker, Tracker }
+import shop/orderxor { Batch, KnownWorker, OrderId, Task, Tracker }
+import xxh
+import ./record  // Yours. `add` stores some events, and `events` lists them all, oldest first.
+
+pub type Event = started(OrderId) | ended(OrderId) | saved(u64)
 
 pub type DamagedRestartFile {}
+pub type SaveNotInRecord {}
 
 // 1. Only the very first start makes a new tracker. Its restart number is 0.
 pub fn first_start() -> Tracker {
@@ -147,37 +160,120 @@ pub fn first_start() -> Tracker {
   tracker
 }
 
-// 2. Every few seconds, and last of all before a deploy. List the workers and save, with no other
-// call between. The list only goes to the workers once the save is stored.
+// 2. Record each start, before its task goes anywhere.
+pub fn start(edit tracker: Tracker, order: OrderId, time_limit: Duration) -> Task {
+  task = tracker.start(order, Clock.monotonic() + time_limit)
+  record.add([:started(order)])
+  task
+}
+
+// 3. Record each order that `apply`, `expire` or `abandon` ends, before you act on it.
+pub fn record_endings(orders: [OrderId]) {
+  if not orders.is_empty() { record.add(orders.map(order => Event.ended(order))) }
+}
+
+// 4. Every few seconds, and last of all before a deploy. Start and end no orders meanwhile. The
+// list only goes to the workers once the save is stored.
 pub fn store(tracker: Tracker) -> List<KnownWorker> {
   at_save = tracker.workers()
-  io.save("tracker.save", tracker.save(Clock.monotonic()))
+  save = tracker.save(Clock.monotonic())
+  record.add([mark_of(save)])
+  io.save("tracker.save", save)
   at_save
 }
 
-// 3. A worker keeps each batch that it sends, even once it's applied, until a stored save has it.
+// 5. A worker keeps each batch that it sends, even once it's applied, until a stored save has it.
 pub fn discard(edit kept: List<Batch>, at_save: [KnownWorker]) {
   kept.retain(batch => {
     not at_save.any(known => known.id == batch.worker and batch.sequence < known.oldest_missing)
   })
 }
 
-// 4. At every later start, once the old tracker has stopped. The new restart number is stored
-// before it's used, so that no crash can lead to using it twice.
-pub fn restart() -> Tracker {
+// 6. At every later start, once the old tracker has stopped. The new restart number is stored
+// before it's used, so that no crash can lead to using it twice. Send on the tasks that it returns,
+// which are the first ones of the orders that it started afresh.
+pub fn restart(time_limit: Duration) -> (Tracker, List<Task>) {
   last = io.read_text("tracker.restart").to_int() else fail DamagedRestartFile {}
   io.save("tracker.restart", "{last + 1}")
-  Tracker.restore(io.read("tracker.save"), Clock.monotonic(), last + 1)
+  (save, events) = (io.read("tracker.save"), record.events())
+  var tracker = Tracker.restore(save, Clock.monotonic(), last + 1)
+  abandon_stale(edit tracker, events, place_of(save, events))
+  afresh = start_lost(edit tracker, events, time_limit)
+  (tracker, afresh)
 }
 
-// 5. The restored tracker's `workers()` go to the workers, which resend these, oldest first.
+// 7. The restored tracker's `workers()` go to the workers, which resend these, oldest first.
 pub fn to_resend(kept: [Batch], restored: [KnownWorker]) -> List<Batch> {
   kept.filter(batch => {
     restored.any(known => known.id == batch.worker and batch.sequence >= known.oldest_missing)
   })
 }
+
+// A saved attempt is stale if its order has ended, or has been started again since the save.
+fn abandon_stale(edit tracker: Tracker, events: [Event], saved_at: Int) {
+  for order, at in latest(events) {
+    if events[at] is :ended(_) or at > saved_at { _ = tracker.abandon(order) }
+  }
+}
+
+// Starts each order that should be open and isn't. The saved capacity may be too low for them.
+fn start_lost(edit tracker: Tracker, events: [Event], time_limit: Duration) -> List<Task> {
+  var lost = latest(events)
+  lost.retain((order, at) => events[at] is :started(_) and not tracker.is_open(order))
+  tracker.set_capacity(max(tracker.capacity(), tracker.open_orders() + lost.size))
+  afresh = lost.map((order, _) => tracker.start(order, Clock.monotonic() + time_limit))
+  record.add(afresh.map(task => Event.started(task.order)))
+  afresh
+}
+
+// Where each order's latest event is.
+fn latest(events: [Event]) -> Map<OrderId, Int> {
+  var places = Map<OrderId, Int>()
+  for at, event in events {
+    if event is :started(order) | :ended(order) { places[order] = at }
+  }
+
+  places
+}
+
+fn mark_of(save: [u8]) -> Event { :saved(xxh.xxh64(save)) }
+
+// Where a save's mark is. A save from before the record had any marks is given one now.
+fn place_of(save: [u8], events: [Event]) -> Int {
+  if events.find(mark_of(save)) is some(at) { return at }
+  if events.any(event => event is :saved(_)) { fail SaveNotInRecord {} }
+  record.add([mark_of(save)])
+  events.size
+}
 ```
 
+### Your record
+It's a list of events, which may be a table in your database. `record.add` only returns once they
+would survive a crash. If it fails, stop the tracker, as if it had crashed. demo/record.stet is a
+small one to try the routine with.
+
+| Record | When | Keep it until |
+|-|-|-|
+| `:started(order)` | After each `start`, retries too, before you send its task or accept the order | You drop a later ending of that order. Drop the two together, or it's started afresh. |
+| `:ended(order)` | After `apply` or `expire` returns the order, or `abandon` returns true, before you act on that | It's before the mark of the oldest stored save that you might restore. |
+| `:saved(hash)`, a save's *mark* | `store` does it, just before it stores the save | You'd no longer restore that save. |
+
+Record each event before you next start or end that order, and before the next `store`. A save whose
+mark you've dropped is refused as `SaveNotInRecord`, since the endings after it may be gone too.
+
+**The limit is a crash between an ending and your recording it.** The routine then takes the order
+to be open. If the attempt is in the save, it ends a second time, and perhaps in another way: one
+that had completed can time out, if `expire` runs before its worker has resent. If it isn't in the
+save, the order is started afresh. Either can lead to its work being done twice. So give the workers
+time to resend before the first `expire`, and make a charge or a shipment safe to repeat.
+
+An ending that is recorded is never reported again, even if the crash came before you acted on it.
+So store what's left to do, such as a retry, in the same transaction.
+
+A save from before you kept marks still restores, while the record has none. The routine can't tell
+which attempt at an order such a save has, so change over at a deploy, with a save made last of all.
+
+### What a restore does
 A save takes at most 64 bytes for each open order and each worker, and 256 more, whatever the
 capacity. It has a checksum, and bytes that were cut short, added to or changed are refused as
 `:not_a_save`. That stops damage and not forgery, so keep saves where only you can write.
@@ -194,20 +290,16 @@ never does, and a deadline that would fall outside the clock's range stops at it
   stop the old tracker first. A number that isn't from 1 to 1,000,000, or is no higher than the
   saved tracker's, is refused as `:bad_restart_number`. But a save can't know of numbers that were
   used after it, and if one is used again, a lost attempt's reports can complete the wrong order.
-- **Deal with the orders that have ended before you store a save.** They aren't in it, so a restore
-  won't report them again.
-- **To fall back on an older save, keep the batches for it too.** Give `discard` the list from the
-  oldest save that you might restore. An order whose batch is gone can only time out.
+- **To fall back on an older save, keep the batches and the record for it too.** Give `discard` the
+  list from the oldest save that you might restore. An order whose batch is gone can only time out.
 - **Between restarts, a tracker can start 2^42 attempts and add 2^42 workers,** and it panics beyond
   that. One that has never been restored has 2^62 of each.
 
-A restore undoes all that the old tracker did after the save:
-- **An order can end a second time.** A saved order that has since completed, timed out or been
-  abandoned is open again, and may end in a different way. Make what you do at an ending safe to
-  repeat.
+`Tracker.restore` undoes all that the old tracker did after the save. The routine deals with the
+first two of these, and the rest are up to you:
+- **Attempts that have ended since are open again,** even in place of a retry.
 - **Attempts that were started since are lost.** They never complete or time out, and their reports
-  are ignored. Keep your own record of the orders that haven't ended, and after a restore, start
-  each one again unless `is_open` is true of it.
+  are ignored.
 - **Workers that were added since are unknown.** A worker that isn't in the restored list needs a
   new id and a new Worker. Its old batches can be thrown away, and the saved orders in them can only
   time out. To avoid that, store a save before you give a new worker any tasks.
@@ -215,6 +307,7 @@ A restore undoes all that the old tracker did after the save:
   save from after its removal is stored.
 - **Batches that were applied or skipped since are accepted again.** Skip a lost one again.
 - **A capacity that was set since is forgotten.** Set it again, or store a save after the change.
+  The routine only raises it as far as the orders that it starts afresh need.
 
 ## Speed
 test/million.stet keeps a million orders open, and finishes their 7 million tasks in a random order.
@@ -331,7 +424,10 @@ saves, restores any of them any number of times, and resends batches from before
 
 That a damaged save is refused is tested, with every shorter start of one, every extra byte and
 every change of one byte. So is a save's size, with the numbers that take the most bytes.
-test/routine.sh runs the routine above through two crashes.
+
+**The routine for saving and restoring is only tested.** demo/routine.tests runs it beside a model
+in which no ending is undone, through crashes that go back to any save that's kept. test/routine.sh
+checks that it's the routine above, and runs it on a real disk.
 
 tests/redelivery.tests runs an order beside a model of which tasks are done. If each reading has its
 own number, the order only completes when its first task is done, however often tasks are delivered

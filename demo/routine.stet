@@ -1,7 +1,12 @@
 import io
-import orderxor { Batch, KnownWorker, Tracker }
+import orderxor { Batch, KnownWorker, OrderId, Task, Tracker }
+import xxh
+import ./record  // Yours. `add` stores some events, and `events` lists them all, oldest first.
+
+pub type Event = started(OrderId) | ended(OrderId) | saved(u64)
 
 pub type DamagedRestartFile {}
+pub type SaveNotInRecord {}
 
 // 1. Only the very first start makes a new tracker. Its restart number is 0.
 pub fn first_start() -> Tracker {
@@ -11,32 +16,88 @@ pub fn first_start() -> Tracker {
   tracker
 }
 
-// 2. Every few seconds, and last of all before a deploy. List the workers and save, with no other
-// call between. The list only goes to the workers once the save is stored.
+// 2. Record each start, before its task goes anywhere.
+pub fn start(edit tracker: Tracker, order: OrderId, time_limit: Duration) -> Task {
+  task = tracker.start(order, Clock.monotonic() + time_limit)
+  record.add([:started(order)])
+  task
+}
+
+// 3. Record each order that `apply`, `expire` or `abandon` ends, before you act on it.
+pub fn record_endings(orders: [OrderId]) {
+  if not orders.is_empty() { record.add(orders.map(order => Event.ended(order))) }
+}
+
+// 4. Every few seconds, and last of all before a deploy. Start and end no orders meanwhile. The
+// list only goes to the workers once the save is stored.
 pub fn store(tracker: Tracker) -> List<KnownWorker> {
   at_save = tracker.workers()
-  io.save("tracker.save", tracker.save(Clock.monotonic()))
+  save = tracker.save(Clock.monotonic())
+  record.add([mark_of(save)])
+  io.save("tracker.save", save)
   at_save
 }
 
-// 3. A worker keeps each batch that it sends, even once it's applied, until a stored save has it.
+// 5. A worker keeps each batch that it sends, even once it's applied, until a stored save has it.
 pub fn discard(edit kept: List<Batch>, at_save: [KnownWorker]) {
   kept.retain(batch => {
     not at_save.any(known => known.id == batch.worker and batch.sequence < known.oldest_missing)
   })
 }
 
-// 4. At every later start, once the old tracker has stopped. The new restart number is stored
-// before it's used, so that no crash can lead to using it twice.
-pub fn restart() -> Tracker {
+// 6. At every later start, once the old tracker has stopped. The new restart number is stored
+// before it's used, so that no crash can lead to using it twice. Send on the tasks that it returns,
+// which are the first ones of the orders that it started afresh.
+pub fn restart(time_limit: Duration) -> (Tracker, List<Task>) {
   last = io.read_text("tracker.restart").to_int() else fail DamagedRestartFile {}
   io.save("tracker.restart", "{last + 1}")
-  Tracker.restore(io.read("tracker.save"), Clock.monotonic(), last + 1)
+  (save, events) = (io.read("tracker.save"), record.events())
+  var tracker = Tracker.restore(save, Clock.monotonic(), last + 1)
+  abandon_stale(edit tracker, events, place_of(save, events))
+  afresh = start_lost(edit tracker, events, time_limit)
+  (tracker, afresh)
 }
 
-// 5. The restored tracker's `workers()` go to the workers, which resend these, oldest first.
+// 7. The restored tracker's `workers()` go to the workers, which resend these, oldest first.
 pub fn to_resend(kept: [Batch], restored: [KnownWorker]) -> List<Batch> {
   kept.filter(batch => {
     restored.any(known => known.id == batch.worker and batch.sequence >= known.oldest_missing)
   })
+}
+
+// A saved attempt is stale if its order has ended, or has been started again since the save.
+fn abandon_stale(edit tracker: Tracker, events: [Event], saved_at: Int) {
+  for order, at in latest(events) {
+    if events[at] is :ended(_) or at > saved_at { _ = tracker.abandon(order) }
+  }
+}
+
+// Starts each order that should be open and isn't. The saved capacity may be too low for them.
+fn start_lost(edit tracker: Tracker, events: [Event], time_limit: Duration) -> List<Task> {
+  var lost = latest(events)
+  lost.retain((order, at) => events[at] is :started(_) and not tracker.is_open(order))
+  tracker.set_capacity(max(tracker.capacity(), tracker.open_orders() + lost.size))
+  afresh = lost.map((order, _) => tracker.start(order, Clock.monotonic() + time_limit))
+  record.add(afresh.map(task => Event.started(task.order)))
+  afresh
+}
+
+// Where each order's latest event is.
+fn latest(events: [Event]) -> Map<OrderId, Int> {
+  var places = Map<OrderId, Int>()
+  for at, event in events {
+    if event is :started(order) | :ended(order) { places[order] = at }
+  }
+
+  places
+}
+
+fn mark_of(save: [u8]) -> Event { :saved(xxh.xxh64(save)) }
+
+// Where a save's mark is. A save from before the record had any marks is given one now.
+fn place_of(save: [u8], events: [Event]) -> Int {
+  if events.find(mark_of(save)) is some(at) { return at }
+  if events.any(event => event is :saved(_)) { fail SaveNotInRecord {} }
+  record.add([mark_of(save)])
+  events.size
 }

@@ -1,6 +1,6 @@
 // routine.stet is README.md's routine for saving and restoring, as test/routine.sh checks.
 
-import orderxor { OrderId, Task, Worker }
+import orderxor { Worker }
 import random
 import system { FakeDisk }
 import tasks
@@ -8,12 +8,7 @@ import tasks
 with Fs, Disk, FileInfo, FileControl = FakeDisk.new()
 
 // A user who follows README.md, with one worker. Only the tracker is lost in a crash.
-type Service {
-  tracker: Tracker,
-  worker: Worker,
-  kept: List<Batch> = [],
-  not_ended: Set<OrderId> = Set(),
-}
+type Service { tracker: Tracker, worker: Worker, kept: List<Batch> = [] }
 
 fn Service.new() -> Service {
   var tracker = first_start()
@@ -23,12 +18,8 @@ fn Service.new() -> Service {
 }
 
 fn Service.start(edit self, order: OrderId, time_limit: Duration = 1h) -> Task {
-  task = @tracker.start(order, Clock.monotonic() + time_limit)
-  @not_ended.add(order)
-  task
+  start(edit @tracker, order, time_limit)
 }
-
-fn Service.record_endings(edit self, orders: [OrderId]) { @not_ended.remove_all(Set.of(orders)) }
 
 fn Service.finish(edit self, take task: Task) {
   @worker.finish(task)
@@ -39,7 +30,7 @@ fn Service.finish(edit self, take task: Task) {
 fn Service.send(edit self) -> List<OrderId> {
   var completed = List<OrderId>()
   for batch in to_resend(@kept, @tracker.workers()) { completed.append(@tracker.apply(batch)) }
-  @record_endings(completed)
+  record_endings(completed)
   completed
 }
 
@@ -51,25 +42,35 @@ fn Service.report(edit self, take task: Task) -> List<OrderId> {
 fn Service.expire_after(edit self, wait: Duration) -> List<OrderId> {
   _ = tasks.sleep(wait)
   timed_out = @tracker.expire(Clock.monotonic())
-  @record_endings(timed_out)
+  record_endings(timed_out)
   timed_out
 }
 
 fn Service.abandon(edit self, order: OrderId) {
   expect @tracker.abandon(order)
-  @record_endings([order])
+  record_endings([order])
 }
 
-fn Service.save(edit self) { discard(edit @kept, store(@tracker)) }
+// Saves, and throws away all that README.md says only an older save would need.
+fn Service.save(edit self) {
+  discard(edit @kept, store(@tracker))
+  events = record.events()
+  var needed = List<Event>()
+  for event in events {
+    match event {
+      :started(_) => needed.push(event)
+      :ended(order) => needed.retain(earlier => earlier != :started(order))
+      :saved(_) => {}
+    }
+  }
+
+  record.rewrite(needed + events.last_items(1))
+}
 
 // Returns the first task of each order that's started afresh.
 fn Service.crash(edit self, time_limit: Duration = 1h) -> List<Task> {
-  @tracker = restart()
-  var afresh = List<Task>()
-  for order in @not_ended.keys() {
-    if not @tracker.is_open(order) { afresh.push(@start(order, time_limit)) }
-  }
-
+  (tracker, afresh) = restart(time_limit)
+  @tracker = tracker
   afresh
 }
 
@@ -116,6 +117,48 @@ test "a retry that's in the save keeps its progress" {
 
   expect service.crash().is_empty()
   expect service.report(e) == [100]
+}
+
+test "an ending that wasn't recorded is undone, as README.md warns" {
+  var service = Service.new()
+  _ = service.start(100, 2s)
+  service.save()
+  _ = service.start(101, 2s)
+  expect service.tracker.abandon(100) and service.tracker.abandon(101)
+
+  _ = only_task(service.crash(), 101)
+  expect service.expire_after(3s) == [100]
+}
+
+test "a save that's older than what's left of the record is refused" {
+  var service = Service.new()
+  _ = service.start(100)
+  service.save()
+  older = io.read("tracker.save")
+  service.abandon(100)
+  service.save()
+
+  io.save("tracker.save", older)
+  expect service.crash() fails SaveNotInRecord {}
+}
+
+test "a save from before the record had marks keeps its orders, apart from those that have ended" {
+  var tracker = Tracker.new(9, 7)
+  worker = Worker.new(tracker.add_worker())
+  for order in 100..104 { _ = tracker.start(u64(order), Clock.monotonic() + 2s) }
+  save = tracker.save(Clock.monotonic())
+  io.save("tracker.save", save)
+  io.save("tracker.restart", "0")
+  record.add([:started(101), :started(102), :ended(102)])
+
+  var service = Service { tracker, worker }
+  expect service.crash().is_empty()
+  service.abandon(103)
+  _ = service.start(103)
+
+  io.save("tracker.save", save)
+  _ = only_task(service.crash(), 103)
+  expect service.expire_after(3s).sorted() == [100, 101]
 }
 
 // A plain model of what the user should see. It numbers the attempts for itself, and never takes an

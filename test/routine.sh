@@ -6,14 +6,15 @@ set -eu
 sed -n '/^import io$/,/^```$/p' README.md | sed -e '$d' -e 's|shop/orderxor|orderxor|' \
   | diff - demo/routine.stet
 
+rm -rf tmp/routine
 mkdir -p tmp/routine
 cat > tmp/routine.stet <<'END'
 import orderxor { Batch, Worker }
-import /demo/routine { discard, first_start, restart, store, to_resend }
+import /demo/routine { discard, first_start, record_endings, restart, start, store, to_resend }
 
 fn main() {
   var tracker = first_start(), worker = Worker.new(tracker.add_worker()), kept = List<Batch>()
-  var first = tracker.start(100, MonotonicTime.distant_future())
+  var first = start(edit tracker, 100, 1h)
   worker.finish(first.spawn())
   kept.push(worker.flush() else panic("a task was finished"))
   worker.finish(first)
@@ -23,9 +24,11 @@ fn main() {
   discard(edit kept, store(tracker))
   Console.print("kept {kept.map(batch => batch.sequence)}")
   for _ in 0..2 {
-    tracker = restart()
+    tracker = restart(1h).0
     for batch in to_resend(kept, tracker.workers()) {
-      Console.print("completed {tracker.apply(batch)}")
+      completed = tracker.apply(batch)
+      record_endings(completed)
+      Console.print("completed {completed}")
     }
   }
 }
@@ -34,5 +37,5 @@ END
 stet build tmp/routine.stet --dev -o tmp/routine/run
 cd tmp/routine
 ./run > printed
-printf 'kept [1]\ncompleted [100]\ncompleted [100]\n' | diff - printed
+printf 'kept [1]\ncompleted [100]\ncompleted []\n' | diff - printed
 test "$(cat tracker.restart)" = 2
