@@ -21,6 +21,7 @@ pub type Shop {
   sent: List<Sent> = [],
   started: List<OrderId> = [],  // An order is listed once for each attempt.
   ended: List<OrderId> = [],    // And here, each time that it completes, times out or is abandoned.
+  changes: List<Change> = [],
 }
   // Each attempt ends once, unless it's still open.
   claim every order: OrderId {
@@ -60,6 +61,17 @@ pub type Shop {
   }
   claim every worker in @workers { are_earlier(worker.updates, @tracker.next_serial) }
   claim every sent in @sent { are_earlier(sent.batch.updates, @tracker.next_serial) }
+  // Only an order that was open at a change of capacity can be beyond the highest capacity since.
+  claim every change in @changes {
+    @tracker.capacity() <= change.highest and every order: OrderId {
+      if @tracker.attempt_at(order) is some(open) {
+        open.attempt.serial < change.next_serial or open.attempt.slot < change.highest
+      }
+    }
+  }
+
+// A change of capacity, with the first serial number after it, and the highest capacity since.
+data Change { next_serial: Serial, highest: Capacity }
 
 // The spec's main promise. An order is never left open once all of its tasks have been reported.
 pub proof fn an_open_order_awaits_a_report(shop: Shop, order: OrderId) {
@@ -249,6 +261,8 @@ pub fn Shop.deliver(edit self, position: Size) -> List<OrderId> fails BatchRefus
     }
   }
 
+  claim if succeeds { @has_given_room_back() }
+
   completed = @tracker.apply(@sent[position].batch)
   @sent[position].fate = :applied
   @ended.extend(completed)
@@ -281,14 +295,22 @@ pub fn Shop.skip(edit self, position: Int) fails BatchRefusal {
   }
 }
 
-pub fn Shop.expire(edit self, now: MonotonicTime) { @ended.extend(@tracker.expire(now)) }
+pub fn Shop.expire(edit self, now: MonotonicTime) {
+  claim @has_given_room_back()
+
+  @ended.extend(@tracker.expire(now))
+}
 
 pub fn Shop.abandon(edit self, order: OrderId) {
   if @tracker.abandon(order) { @ended.push(order) }
 }
 
 pub fn Shop.set_capacity(edit self, capacity: Capacity) fails CapacityRefusal {
+  claim if succeeds { @has_given_room_back() }
+
   @tracker.set_capacity(capacity)
+  for edit change in @changes { change.highest = max(change.highest, capacity) }
+  @changes.push(Change { next_serial: @tracker.next_serial, highest: capacity })
 }
 
 pub fn Shop.add_worker(edit self) {
@@ -314,6 +336,18 @@ pub fn Shop.restart(edit self, then: MonotonicTime, now: MonotonicTime, number: 
 }
 
 spec fn Shop.owes(self, attempt: Attempt) -> Tally { owed(@tasks, @workers, @sent, attempt) }
+
+// Once the orders that were open at a change have ended, the room is within a quarter of the
+// highest capacity since. If that's still the capacity, there's no spare room at all.
+spec fn Shop.has_given_room_back(self) -> Bool {
+  every change in @changes {
+    (any order: OrderId {
+      @tracker.attempt_at(order) is some(open) and open.attempt.serial < change.next_serial
+    })
+      or @tracker.room() == @tracker.capacity()
+      or @tracker.capacity() < change.highest and 4 * @tracker.room() <= 5 * change.highest
+  }
+}
 
 spec fn are_earlier(updates: [Update], serial: u64) -> Bool {
   every update in updates { update.attempt.serial < serial }

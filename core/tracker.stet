@@ -460,6 +460,9 @@ internal spec fn Tracker.attempt_at(self, order: OrderId) -> OpenAttempt? {
   }
 }
 
+// How many orders the tracker has allocated memory for.
+internal spec fn Tracker.room(self) -> Int { @slots.entries.size }
+
 internal spec fn OpenAttempt.after(self, updates: [Update]) -> OpenAttempt {
   OpenAttempt { ..self, tally: @tally.merged(total_for(updates, @attempt)) }
 }

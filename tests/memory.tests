@@ -1,5 +1,6 @@
 import bytes
-import orderxor { Tracker, Worker }
+import orderxor { Task, Tracker, Worker }
+import random
 import sim
 import ./helpers { at, far_off, report }
 
@@ -102,6 +103,46 @@ test "lowering at once gives back the room above the most orders that were ever 
   expect tracker.abandon(99)
   tracker.set_capacity(10)
   expect size_of(tracker) == size_when_new(10)
+}
+
+// A change of capacity, with the first order after it, and the highest capacity since.
+data Change { next_order: u64, highest: Int }
+
+test "each lowering's memory comes back with its own orders, whatever follows it" (seed: u64) {
+  var rng = random.new(seed), tracker = Tracker.new(200, 7)
+  var worker = Worker.new(tracker.add_worker()), changes = List<Change>()
+  var open = List<Task>(), next_order: u64 = 0  // The oldest is first, and times out first.
+  for step in 1..=150 {
+    match rng.below(10) {
+      0..=1 => for _ in open.size..tracker.capacity() {
+        open.push(tracker.start(next_order, at(Int(next_order))))
+        next_order += 1
+      }
+      2..=4 => {
+        lower = max(open.size, tracker.capacity() / 2)
+        tracker.set_capacity(if lower < 5 { 200 } else { lower })
+        for edit change in changes { change.highest = max(change.highest, tracker.capacity()) }
+        changes.push(Change { next_order, highest: tracker.capacity() })
+      }
+      5 => tracker = Tracker.restore(tracker.save(at(0)), at(0), step)
+      else => for _ in rng.below(4)..open.size {
+        ending = Ending.all[rng.below(3)]
+        task = open.remove(if ending == :times_out { 0 } else { rng.below(open.size) })
+        order = task.order
+        match ending {
+          :completes => expect tracker.apply(report(edit worker, task)) == [order]
+          :times_out => expect tracker.expire(at(Int(order) + 1)) == [order]
+          :is_abandoned => expect tracker.abandon(order) and tracker.expire(at(0)).is_empty()
+        }
+      }
+    }
+
+    // Of the changes whose orders have all ended, the latest promises the most.
+    oldest = open.first()?.order else next_order
+    Change { highest, .. } = changes.last_where(change => change.next_order <= oldest) else continue
+    spare = if tracker.capacity() < highest { highest / 4 } else { 0 }
+    expect size_of(tracker) <= size_when_new(highest + spare)
+  }
 }
 
 test "setting the capacity that a tracker already has allocates nothing" {
