@@ -119,15 +119,18 @@ that it has room for:
   The `apply` or `expire` that ends the last of them does it. If that one is abandoned, it's the
   next `expire`, or the next `apply` that accepts its batch. Orders that start after the lowering
   never hold it up, so the tracker needn't ever be empty.
+- **That goes for each lowering, whatever lowerings follow,** and across a save and restore. But
+  while a later one still waits for its own orders, the tracker may keep up to a quarter more room
+  than the earlier capacity. The latest lowering gives back all of its spare room.
 
 The wait is because an order's tasks name its place in the tracker, so it can't be moved. The
 lowering itself gives back the spare room above the last place that's in use. A single order can
 hold up the rest for as long as it's open, so give your orders deadlines, or abandon one that's
 stuck.
 
-A change takes time in proportion to the tracker's room, and so does the one call that gives the
-memory back. Each needs more memory while it runs, since it builds new tables before it frees the
-old ones.
+A change takes time in proportion to the tracker's room, and so does a call that gives memory back.
+Those calls are few, since each frees a fifth of the room or more, or all that's spare. Each needs
+more memory while it runs, since it builds new tables before it frees the old ones.
 
 ## Saving and restoring
 Save the tracker every few seconds, and restore it after a deploy or a crash, while the workers and
@@ -346,6 +349,9 @@ point, and the tracker restored at any point from a save that it has just made:
   those to come cancel out in both checksum and count. That they almost never cancel is only tested.
   No other attempt's reports come into it, not even the same order's.
 - No batch counts twice, and one that hasn't been seen is never taken for a repeat.
+- Once the orders that were open at a lowering have ended, an `expire` or an accepted batch leaves
+  room for at most a quarter more than the highest capacity since that lowering. If that's still the
+  capacity, it leaves no spare room.
 
 That proof stops at what a caller has to get right. It supposes that a task's bytes are read once at
 most, each worker id goes to one Worker, tasks and batches arrive undamaged, no two trackers share
@@ -361,8 +367,7 @@ an id, and only a batch that was really sent is skipped.
   orders, progress, deadlines, workers and seen batches. No other call changes the capacity.
 - Only `set_capacity` adds room to a tracker, and an order always starts within the capacity. After
   an `expire`, or an `apply` or `set_capacity` that's accepted, no room is left beyond the capacity,
-  unless an open order is still there. That's about the latest capacity alone, and not about when an
-  earlier lowering's room comes back. How many bytes the room takes is only tested.
+  unless an open order is still there. How many bytes the room takes is only tested.
 - `expire` ends and returns just the orders whose deadlines are earlier than now, each once.
   `abandon` ends just the order that it's given. No call changes an open attempt's deadline.
 - `apply` counts each report toward its own attempt, ignores those for attempts that have ended, and
@@ -437,9 +442,10 @@ sooner.
 tests/running_again.tests checks that with a fixed number, tasks that run again in the same way
 never complete an order early, and that it does complete if each id is finished once.
 
-tests/memory.tests checks that an order takes six words, also once a lowering has given its memory
-back, and that neither the tracker nor a worker grows with an order's tasks. Other tests cover
+tests/memory.tests checks that an order takes six words, that each of a series of lowerings gives
+its memory back, and that neither the tracker nor a worker grows with an order's tasks. Others cover
 damaged bytes, an earlier version's bytes, a restart and a million orders. They also check that a
 worker's searches stay short, that a task can't be read without a run number, and that a task, a
 worker or a tracker can't be copied. The times above were measured by hand. All that's checked is
-that a million orders save, restore, and have their capacity changed, each in under a second.
+that a million orders save, restore, and have their capacity changed, each in under a second, and
+that 500,000 expiries after a lowering take under two.

@@ -5,7 +5,7 @@
 //
 // An order can't move when the capacity is lowered either, since its tasks name its slot. So there
 // may be more slots than the capacity. An order in one of those is a *straggler*, and its slot
-// isn't used again.
+// isn't used again. A *high* straggler is one that's in the top fifth of all the slots.
 
 import ./ids
 import ./task { OrderId }
@@ -25,14 +25,15 @@ pub type Directory {
   first_vacant: u32,
   pub readonly capacity: Capacity,
   pub readonly size: u32,
-  pub readonly stragglers: u32,
+  pub readonly high_stragglers: u32,
   slots: ProofOnly<SpecMap<OrderId, u32>>,  // What the table stands for.
   places: ProofOnly<List<Place>>,           // By slot.
 }
   claim @size <= @capacity <= @orders.size <= end_of_chain
   claim @heads.size == @orders.size and @next.size == @orders.size and @places.size == @orders.size
   claim @size == @slots.size() and @size == @places.count(place => place.is_used())
-  claim @stragglers == @places[@capacity..].count(place => place.is_used())
+  claim @high_stragglers
+    == @places[first_high_slot(@capacity, @orders.size)..].count(place => place.is_used())
   // Each order has a slot of its own, in its bucket's chain. The other slots are vacant.
   claim every order: OrderId {
     if @slots.get(order) is some(slot) {
@@ -66,7 +67,7 @@ pub fn Directory.new(capacity: Capacity, salt: u64) -> Directory {
     first_vacant: 0,
     capacity,
     size: 0,
-    stragglers: 0,
+    high_stragglers: 0,
     slots: proof_only(SpecMap<OrderId, u32>()),
     places: proof_only(
       range_list(0, capacity).map(slot => Place { chain: vacant_chain, height: capacity - slot })
@@ -85,7 +86,8 @@ pub fn Directory.holding(held: [OrderId?], capacity: Capacity, salt: u64) -> Dir
   claim every slot, order in held { result.order_in(slot) == order }
 
   var heads = List.filled(held.size, end_of_chain), next = List.filled(held.size, end_of_chain)
-  var first_vacant = end_of_chain, size: u32 = 0, stragglers: u32 = 0
+  var first_vacant = end_of_chain, size: u32 = 0, high_stragglers: u32 = 0
+  first_high = first_high_slot(capacity, held.size)
   spec var slots = SpecMap<OrderId, u32>()
   spec places = range_list(0, held.size).map(slot => Place {
     chain: if held[slot] is some(order) {
@@ -99,7 +101,7 @@ pub fn Directory.holding(held: [OrderId?], capacity: Capacity, salt: u64) -> Dir
   for slot in reverse 0..held.size {
     invariant size == slots.size() and size == held[slot..].count(order => order is not none)
     invariant size == places[slot..].count(place => place.is_used())
-    invariant stragglers == places[max(slot, capacity)..].count(place => place.is_used())
+    invariant high_stragglers == places[max(slot, first_high)..].count(place => place.is_used())
     invariant every order: OrderId {
       if slots.get(order) is some(own) { slot <= own < held.size and held[own] == order }
     }
@@ -123,7 +125,7 @@ pub fn Directory.holding(held: [OrderId?], capacity: Capacity, salt: u64) -> Dir
     if held[slot] is some(order) {
       next[slot] = replace(edit heads[bucket_of(order, salt, held.size)], u32(slot))
       size += 1
-      if slot >= capacity { stragglers += 1 }
+      if slot >= first_high { high_stragglers += 1 }
       spec slots = slots.with_entry(order, u32(slot))
     } else if slot < capacity {
       next[slot] = replace(edit first_vacant, u32(slot))
@@ -138,7 +140,7 @@ pub fn Directory.holding(held: [OrderId?], capacity: Capacity, salt: u64) -> Dir
     first_vacant,
     capacity,
     size,
-    stragglers,
+    high_stragglers,
     slots: proof_only(slots),
     places: proof_only(places),
   }
@@ -175,7 +177,7 @@ pub fn Directory.order_at(self, slot: u32) -> OrderId {
 pub fn Directory.add(edit self, order: OrderId) -> u32? {
   proved require @slot_of(order) is none
   claim @capacity == old @capacity and @slot_count() == old @slot_count()
-  claim @stragglers == old @stragglers
+  claim @high_stragglers == old @high_stragglers
   claim (result is none) == (old @size == @capacity)
   claim if result is some(slot) {
     slot < @capacity and (old self).order_in(slot) is none and @size == old @size + 1
@@ -194,6 +196,7 @@ pub fn Directory.add(edit self, order: OrderId) -> u32? {
 
   if @size == @capacity { return none }
 
+  prove @places[..@capacity].count(place => place.is_used()) < @capacity  // So one is vacant.
   slot = @first_vacant
   bucket = @bucket(order)
   @slots = proof_only(@slots.with_entry(order, slot))
@@ -247,7 +250,7 @@ pub fn Directory.remove(edit self, slot: u32) -> OrderId {
     spec alone = Place { chain: chain_when_vacant(slot, @capacity), height: 0 }
     @places = proof_only(@places.with_item_at(slot, alone))
     @next[slot] = end_of_chain
-    @stragglers -= 1
+    if slot >= first_high_slot(@capacity, @orders.size) { @high_stragglers -= 1 }
   }
 
   @size -= 1
@@ -273,6 +276,8 @@ fn bucket_of(order: OrderId, salt: u64, buckets: Size) -> Size {
 
   Int(ids.mix(order ^ salt).mul_high(u64(buckets)))
 }
+
+fn first_high_slot(capacity: Capacity, slots: Size) -> Size { max(capacity, slots * 4 / 5) }
 
 pub spec fn Directory.slot_count(self) -> Int { @orders.size }
 

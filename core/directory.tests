@@ -21,7 +21,8 @@ fn compare(edit directory: Directory, edit model: Map<u64, u32>, steps: [u8]) {
     }
 
     expect directory.size == model.size and model.size <= capacity
-    expect directory.stragglers == model.count((_, slot) => slot >= capacity)
+    high = model.count((_, slot) => slot >= capacity and 5 * (slot + 1) > 4 * directory.orders.size)
+    expect directory.high_stragglers == high
     for other in 0..12 { expect directory.find(u64(other)) == model.get(u64(other)) }
   }
 }
@@ -68,7 +69,7 @@ test "a directory with more slots than its capacity agrees with a Map" (
 test "a straggler counts toward the capacity, and its slot isn't used again" {
   var directory = Directory.holding([none, none, none, some(5)], 2, 7)
   expect directory.add(1) == 0 and directory.add(2) is none
-  expect directory.remove(3) == 5 and directory.stragglers == 0
+  expect directory.remove(3) == 5 and directory.high_stragglers == 0
   expect directory.add(2) == 1 and directory.add(3) is none
 }
 

@@ -77,13 +77,15 @@ pub fn Slots.set_capacity(edit self, capacity: Capacity, salt: u64) {
   @directory = Directory.holding(held, capacity, salt)
 }
 
-// Gives back the slots beyond the capacity, if the last straggler has left them.
+// Gives back the spare slots above the last order, once no high straggler is left. That rebuilds
+// the tables, so it waits until it frees a fifth of the slots, or all that are spare. However the
+// stragglers end, the rebuilds then cost about five of the first in all.
 pub fn Slots.trim(edit self, salt: u64) {
   proved require @are_in_step()
   claim @directory.capacity == old @directory.capacity and @hold_the_same_as(old self)
   claim @is_trimmed()
 
-  if @entries.size > @directory.capacity and @directory.stragglers == 0 {
+  if @entries.size > @directory.capacity and @directory.high_stragglers == 0 {
     @set_capacity(@directory.capacity, salt)
   }
 }
@@ -134,10 +136,12 @@ pub spec fn Slots.are_in_step(self) -> Bool {
   }
 }
 
-// There are only more slots than the capacity if one of the extra ones is in use.
+// There are only more slots than the capacity if one of the extra ones is in use, and then at most
+// a quarter more than it needs.
 pub spec fn Slots.is_trimmed(self) -> Bool {
-  @entries.size == @directory.capacity
-    or any slot in @directory.capacity..@entries.size { not @is_vacant(slot) }
+  @entries.size == @directory.capacity or any slot in @directory.capacity..@entries.size {
+    not @is_vacant(slot) and 4 * @entries.size <= 5 * (slot + 1)
+  }
 }
 
 // Both have the same orders in the same slots. A slot that only one of them has is vacant.

@@ -205,7 +205,8 @@ pub fn Tracker.capacity(self) -> Capacity { @slots.directory.capacity }
 //
 // A lower capacity gives the spare memory back, though an open order may hold some of it up. That's
 // given back by the first `apply` or `expire` to finish once the orders that are open now have
-// ended, if not sooner.
+// ended, if not sooner. While a later lowering waits for its own orders, the tracker may keep up to
+// a quarter more room than this capacity.
 pub fn Tracker.set_capacity(edit self, capacity: Capacity) fails CapacityRefusal {
   claim fails == (capacity < old @open_orders())
   claim if fails { identical(self, old self) } else { @capacity() == capacity }
