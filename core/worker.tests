@@ -87,3 +87,35 @@ test "finding an update takes under two probes on average, however orders are de
 test "finding an update is as quick later in a tracker's life" (started: u32, between: u32) {
   expect extra_probes(first: Int(started) + 1, spacing: Int(between) + 1, count: 250) < 250
 }
+
+// Hashes that a caller might choose workers by. The likeliest to clash are the package's own.
+type Hash = plain | multiplied | mixed | mixed_twice | xor_tracker | plus_tracker | first_task_id
+
+fn Hash.of(self, order: u64, tracker: TrackerId) -> u64 {
+  match self {
+    :plain => order
+    :multiplied => order *% 0x9e37_79b9_7f4a_7c15
+    :mixed => ids.mix(order)
+    :mixed_twice => ids.mix(ids.mix(order))
+    :xor_tracker => ids.mix(order ^ tracker)
+    :plus_tracker => ids.mix(order +% tracker)
+    :first_task_id => tasks.root(tracker, order, Attempt { serial: order, slot: 0 }).id
+  }
+}
+
+// No search passes an empty cell, so this doesn't depend on where the worker starts one.
+test "no search is long, whichever bits of whichever hash choose the worker" (tracker: TrackerId) {
+  for hash in Hash.all {
+    for shift in [0, 7, 30, 60] {
+      var worker = Worker.new(WorkerId.new(tracker, 0))
+      own_share = (hash.of(1, tracker) >> shift) % 16
+      for order in 1..=u64(4000) {
+        if (hash.of(order, tracker) >> shift) % 16 == own_share {
+          worker.finish(tasks.root(tracker, order, Attempt { serial: order, slot: 0 }))
+        }
+      }
+
+      expect worker.cells.split_where(held => held == 0).all(run => run.size < 50)
+    }
+  }
+}
