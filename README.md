@@ -333,6 +333,10 @@ about 160 ms. With large order ids and a high restart number, each takes about 2
 test/resizing.stet changes the capacity between one million and two million, with a million orders
 open, in about 40 ms.
 
+With a random tracker id, any way of choosing workers from the order ids takes about as long as
+dealing in turn. test/dealing.stet completes 500,000 orders on 16 workers in about 0.1 s, in turn or
+by a hash.
+
 ## What's proved
 An *attempt* is one start of an order, and a *report* is what a finished task leaves. A batch is
 *seen* once it's been applied or skipped.
@@ -445,7 +449,8 @@ never complete an order early, and that it does complete if each id is finished 
 tests/memory.tests checks that an order takes six words, that each of a series of lowerings gives
 its memory back, and that neither the tracker nor a worker grows with an order's tasks. Others cover
 damaged bytes, an earlier version's bytes, a restart and a million orders. They also check that a
-worker's searches stay short, that a task can't be read without a run number, and that a task, a
-worker or a tracker can't be copied. The times above were measured by hand. All that's checked is
-that a million orders save, restore, and have their capacity changed, each in under a second, and
-that 500,000 expiries after a lowering take under two.
+worker's searches stay short however orders are dealt out, that a task can't be read without a run
+number, and that a task, a worker or a tracker can't be copied. The times above were measured by
+hand. All that's checked is that a million orders save, restore, and have their capacity changed,
+each in under a second, that 500,000 are dealt out and completed in under a second, and that 500,000
+expiries after a lowering take under two.

@@ -20,6 +20,10 @@ pub fn child_id(seed: u64, number: u64) -> u64 { mix(seed +% number *% golden) }
 // itself, gives another task's seed. The sum is mixed so that no two runs are a few children apart.
 pub fn run_seed(task: u64, run: u64) -> u64 { mix(mix(task) +% run) }
 
+// What a worker's hash table is salted with. It isn't the tracker's id itself, since that may be 0,
+// or may seed the hash by which the caller deals orders out.
+pub fn worker_salt(tracker: u64) -> u64 { mix(tracker +% golden) }
+
 // Each step from a child's number to its id can be undone.
 pub proof fn child_ids_differ(seed: u64, first: u64, second: u64) {
   claim if first != second { child_id(seed, first) != child_id(seed, second) }

@@ -117,7 +117,7 @@ pub data KnownWorker { id: WorkerId, oldest_missing: Sequence }
 // Makes a tracker with room for this many open orders, and allocates all of that room.
 //
 // Choose the id at random. It keeps out tasks and batches that are left over from an earlier
-// tracker, and it seeds the task ids.
+// tracker, and it seeds the task ids and the hash tables.
 pub fn Tracker.new(capacity: Capacity, id: TrackerId) -> Tracker {
   claim result.id == id and result.capacity() == capacity and result.open_orders() == 0
   claim result.slots.has_size(capacity)

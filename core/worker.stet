@@ -50,10 +50,11 @@ pub unique type Worker {
   // A hash table with linear probing, at most a quarter full. Each cell is 0 if it's empty, or else
   // one more than a position in updates.
   cells: List<u32>,
+  salt: u64,  // Keeps a hash that chose this worker's orders from crowding them into a few cells.
 }
   claim @updates.all_distinct(update => update.attempt)
   claim @updates.size <= 0xffff_ffff and @updates.size * 4 <= @cells.size
-  claim indexes(@cells, @updates, @updates.size)
+  claim indexes(@cells, @salt, @updates, @updates.size)
   claim every pub method { @id == old @id }
   claim every pub method except [flush] { @next_sequence == old @next_sequence }
 
@@ -67,7 +68,8 @@ pub ForeignTask is Shown {
 pub fn Worker.new(id: WorkerId) -> Worker {
   claim result.id == id and result.next_sequence == 0 and result.updates.is_empty()
 
-  Worker { id, next_sequence: 0, updates: [], cells: empty_cells(0) }
+  salt = ids.worker_salt(id.tracker)
+  Worker { id, next_sequence: 0, updates: [], cells: empty_cells(0), salt }
 }
 
 // Records that a task is done, along with the tasks that it spawned. The tracker hears of it in the
@@ -93,7 +95,7 @@ pub fn Worker.finish(edit self, take task: Task) fails ForeignTask {
   if task.tracker != @id.tracker { fail ForeignTask {} }
 
   update = task.report()
-  cell = find_cell(@cells, @updates, update.attempt)
+  cell = find_cell(@cells, @salt, @updates, update.attempt)
   if @cells[cell] != 0 {
     spec at = @cells[cell] - 1
     edit earlier = @updates[@cells[cell] - 1]
@@ -110,7 +112,7 @@ pub fn Worker.finish(edit self, take task: Task) fails ForeignTask {
 
   @updates.push(update)
   @cells[cell] = u32.of(@updates.size) else panic("a worker is flushed before it has 2^32 updates")
-  if @updates.size * 4 > @cells.size { @cells = cells_for(@updates) }
+  if @updates.size * 4 > @cells.size { @cells = cells_for(@updates, @salt) }
 }
 
 // How many updates the next batch would have. Use it to decide when to flush.
@@ -135,18 +137,18 @@ pub fn Worker.flush(edit self) -> Batch? {
 }
 
 // Returns the attempt's cell, or the empty one where it belongs.
-inline fn find_cell(cells: [u32], updates: [Update], attempt: Attempt) -> Int {
+inline fn find_cell(cells: [u32], salt: u64, updates: [Update], attempt: Attempt) -> Int {
   proved require cells.has(0) and every held in cells { held <= updates.size }
   claim 0 <= result < cells.size
   claim cells[result] == 0 or updates[cells[result] - 1].attempt == attempt
   claim every passed, held in cells {
-    if is_probed_before(passed, result, attempt, cells.size) {
+    if is_probed_before(passed, result, attempt, salt, cells.size) {
       held != 0 and updates[held - 1].attempt != attempt
     }
   }
 
   spec empty = cells.find(0) else 0
-  var cell = home(attempt, cells.size)
+  var cell = home(attempt, salt, cells.size)
   while cells[cell] != 0 and updates[cells[cell] - 1].attempt != attempt {
     decreases if cell <= empty { empty - cell } else { empty + cells.size - cell }
 
@@ -158,24 +160,24 @@ inline fn find_cell(cells: [u32], updates: [Update], attempt: Attempt) -> Int {
 
 // The cell at which a search starts. A worker's serial numbers are often evenly spaced, and just
 // multiplying them would crowd some spacings into a few cells.
-fn home(attempt: Attempt, cells: Size) -> Int {
+fn home(attempt: Attempt, salt: u64, cells: Size) -> Int {
   claim if cells > 0 { 0 <= result < cells }
 
-  Int(ids.mix(attempt.serial).mul_high(u64(cells)))
+  Int(ids.mix(attempt.serial ^ salt).mul_high(u64(cells)))
 }
 
 // Leaves room for twice as many updates.
 fn empty_cells(updates: Size) -> List<u32> { List.filled(8 * max(updates, 2), u32(0)) }
 
-fn cells_for(updates: [Update]) -> List<u32> {
+fn cells_for(updates: [Update], salt: u64) -> List<u32> {
   proved require updates.size <= 0xffff_ffff and updates.all_distinct(update => update.attempt)
-  claim updates.size * 4 <= result.size and indexes(result, updates, updates.size)
+  claim updates.size * 4 <= result.size and indexes(result, salt, updates, updates.size)
 
   var cells = empty_cells(updates.size)
   for position, update in updates {
-    invariant indexes(cells, updates, position)
+    invariant indexes(cells, salt, updates, position)
 
-    cell = find_cell(cells, updates, update.attempt)
+    cell = find_cell(cells, salt, updates, update.attempt)
     cells[cell] = u32(position + 1)
   }
 
@@ -183,7 +185,7 @@ fn cells_for(updates: [Update]) -> List<u32> {
 }
 
 // The cells hold just the first `count` updates, and a search for one meets no empty cell first.
-spec fn indexes(cells: [u32], updates: [Update], count: Int) -> Bool {
+spec fn indexes(cells: [u32], salt: u64, updates: [Update], count: Int) -> Bool {
   count <= updates.size
     and count < cells.size
     and cells.count(held => held != 0) == count
@@ -193,14 +195,14 @@ spec fn indexes(cells: [u32], updates: [Update], count: Int) -> Bool {
     })
     and every cell, held in cells {
       held == 0 or every passed in 0..cells.size {
-        if is_probed_before(passed, cell, updates[held - 1].attempt, cells.size) {
+        if is_probed_before(passed, cell, updates[held - 1].attempt, salt, cells.size) {
           cells[passed] != 0
         }
       }
     }
 }
 
-spec fn is_probed_before(a: Int, b: Int, attempt: Attempt, cells: Size) -> Bool {
-  start = home(attempt, cells)
+spec fn is_probed_before(a: Int, b: Int, attempt: Attempt, salt: u64, cells: Size) -> Bool {
+  start = home(attempt, salt, cells)
   if start <= b { start <= a < b } else { start <= a or a < b }
 }

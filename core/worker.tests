@@ -66,7 +66,7 @@ fn extra_probes(first: Int, spacing: Int, count: Int) -> Int {
   for step in 0..count { worker.finish(first_task(first + step * spacing)) }
   for cell, held in worker.cells {
     if held == 0 { continue }
-    start = home(worker.updates[held - 1].attempt, worker.cells.size)
+    start = home(worker.updates[held - 1].attempt, worker.salt, worker.cells.size)
     probes += (cell - start).floor_mod(worker.cells.size)
   }
 
