@@ -161,6 +161,45 @@ test "a save from before the record had marks keeps its orders, apart from those
   expect service.expire_after(3s).sorted() == [100, 101]
 }
 
+// README.md doesn't say how to tell a first start, so this is the obvious way.
+fn open_tracker(time_limit: Duration) -> (Tracker, List<Task>) {
+  if io.exists("tracker.restart") { restart(time_limit) } else { (first_start(), []) }
+}
+
+// More than any one call of the routine makes to the disk.
+const many_changes = 40
+
+// Stops `work` after this many changes to the disk, by a kill or a power cut.
+fn interrupt(changes: Int, cuts_power: Bool, work: fn() -> Bool) {
+  Disk.power_loss_after = changes
+  expect work() or changes < many_changes
+  Disk.power_loss_after = -1
+  if cuts_power { Disk.restart(0) } else { Disk.kill_process() }
+}
+
+fn can_open() -> Bool {
+  _ = open_tracker(1h) catch _ { return false }
+  true
+}
+
+test "a first start that's killed at any point is made again, and only then" {
+  interrupt(each(0..=many_changes), each(false, true), can_open)
+  var (tracker, afresh) = open_tracker(1h)
+  expect tracker.open_orders() == 0 and afresh.is_empty()
+  _ = start(edit tracker, 100, 1h)
+  _ = store(tracker)
+  expect open_tracker(1h).0.is_open(100)
+
+  save = io.read("tracker.save")
+  if each(true, false) {
+    io.remove("tracker.save")
+    expect not can_open()
+  } else {
+    io.remove("tracker.restart")
+    expect not can_open() and io.read("tracker.save") == save
+  }
+}
+
 // A plain model of what the user should see. It numbers the attempts for itself, and never takes an
 // ending back.
 type World {
