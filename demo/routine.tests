@@ -200,6 +200,55 @@ test "a first start that's killed at any point is made again, and only then" {
   }
 }
 
+data Interruption { changes: u8, cuts_power: Bool }
+
+fn Interruption.stop(self, work: fn() -> Bool) {
+  interrupt(Int(@changes) % many_changes, @cuts_power, work)
+}
+
+test "starts and saves can be killed one after another, at any points" (
+  at_first: [Interruption; 3],
+  at_save: Interruption,
+  later: [Interruption; 3],
+) {
+  for interruption in at_first { interruption.stop(can_open) }
+  var (tracker, _) = open_tracker(1h)
+  for order in 100..103 { _ = start(edit tracker, u64(order), 1m) }
+  _ = store(tracker)
+  expect tracker.abandon(100) and tracker.abandon(101)
+  record_endings([100, 101])
+  _ = start(edit tracker, 101, 1h)
+
+  at_save.stop(() => (store(tracker).is_empty()) catch _ { false })
+  for interruption in later { interruption.stop(can_open) }
+  tracker = open_tracker(1h).0
+  expect tracker.expire(Clock.monotonic() + 2m) == [102]
+  expect tracker.open_orders() == 1 and tracker.is_open(101)
+}
+
+type Damage = removed | emptied | cut_short | changed
+
+fn damage(file: Path, how: Damage) {
+  contents = io.read(file)
+  match how {
+    :removed => io.remove(file)
+    :emptied => io.save(file, "")
+    :cut_short => io.save(file, contents[..contents.size - 1])
+    :changed => io.save(file, [contents[0] ^ 1] + contents[1..])
+  }
+}
+
+test "once a tracker has been handed over, a missing or damaged file fails every start" {
+  for _ in 0..each(1, 2, 12) { expect can_open() }
+  (harms_save, harms_number) = each((true, false), (false, true), (true, true))
+  if harms_save { damage("tracker.save", each(Damage.all)) }
+  if harms_number { damage("tracker.restart", each(Damage.all)) }
+
+  before = copy Fs.files
+  expect not can_open() and not can_open()
+  expect Fs.files == before
+}
+
 // A plain model of what the user should see. It numbers the attempts for itself, and never takes an
 // ending back.
 type World {
