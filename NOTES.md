@@ -38,6 +38,8 @@ ending or a batch that was undone doesn't count.
 16. For a caller who follows README.md's routine, an attempt whose ending was recorded never ends
     again or affects its retry, however often they restore. An order that should be open, but whose
     attempt was lost, is started afresh, and other saved orders keep their progress.
+17. That routine works after a kill at any point. Once it has returned a tracker, a missing or
+    damaged save or restart number is an error, and never gives an empty tracker.
 
 ## Other rules that a user would notice
 - An order is still on time at its deadline exactly. One whose deadline is `distant_future()` never

@@ -155,12 +155,15 @@ pub type Event = started(OrderId) | ended(OrderId) | saved(u64)
 pub type DamagedRestartFile {}
 pub type SaveNotInRecord {}
 
-// 1. Only the very first start makes a new tracker. Its restart number is 0.
-pub fn first_start() -> Tracker {
-  io.save("tracker.restart", "0")
-  tracker = Tracker.new(1_000_000, u64(Random.below(Int.max_value())))
-  _ = store(tracker)
-  tracker
+const unfinished = "first start"  // In place of a restart number, until that start is over.
+
+// 1. At every start, once any old tracker has stopped. Send on the tasks that it returns, which are
+// the first ones of the orders that it started afresh.
+pub fn open_tracker(time_limit: Duration) -> (Tracker, List<Task>) {
+  events = record.events()
+  var tracker = if is_first_start(events) { first_start() } else { restart(events) }
+  afresh = start_lost(edit tracker, events, time_limit)
+  (tracker, afresh)
 }
 
 // 2. Record each start, before its task goes anywhere.
@@ -192,31 +195,46 @@ pub fn discard(edit kept: List<Batch>, at_save: [KnownWorker]) {
   })
 }
 
-// 6. At every later start, once the old tracker has stopped. The new restart number is stored
-// before it's used, so that no crash can lead to using it twice. Send on the tasks that it returns,
-// which are the first ones of the orders that it started afresh.
-pub fn restart(time_limit: Duration) -> (Tracker, List<Task>) {
-  last = io.read_text("tracker.restart").to_int() else fail DamagedRestartFile {}
-  io.save("tracker.restart", "{last + 1}")
-  (save, events) = (io.read("tracker.save"), record.events())
-  var tracker = Tracker.restore(save, Clock.monotonic(), last + 1)
-  abandon_stale(edit tracker, events, place_of(save, events))
-  afresh = start_lost(edit tracker, events, time_limit)
-  (tracker, afresh)
-}
-
-// 7. The restored tracker's `workers()` go to the workers, which resend these, oldest first.
+// 6. The restored tracker's `workers()` go to the workers, which resend these, oldest first.
 pub fn to_resend(kept: [Batch], restored: [KnownWorker]) -> List<Batch> {
   kept.filter(batch => {
     restored.any(known => known.id == batch.worker and batch.sequence >= known.oldest_missing)
   })
 }
 
-// A saved attempt is stale if its order has ended, or has been started again since the save.
-fn abandon_stale(edit tracker: Tracker, events: [Event], saved_at: Int) {
+fn is_first_start(events: [Event]) -> Bool {
+  if io.exists("tracker.restart") { return io.read_text("tracker.restart") == unfinished }
+  not io.exists("tracker.save") and not has_marks(events)
+}
+
+fn first_start() -> Tracker {
+  io.save("tracker.restart", unfinished)
+  tracker = Tracker.new(1_000_000, u64(Random.below(Int.max_value())))
+  _ = store(tracker)
+  io.save("tracker.restart", twice(0))
+  tracker
+}
+
+// The new restart number is stored before any order starts, so that no crash can lead to its reuse.
+fn restart(events: [Event]) -> Tracker {
+  is_upgrade = not has_marks(events)  // An earlier routine stored the number once, and no mark.
+  text = io.read_text("tracker.restart")
+  last = text.cut(' ').0.to_int() else fail DamagedRestartFile {}
+  if text != twice(last) and not (is_upgrade and text == "{last}") { fail DamagedRestartFile {} }
+
+  save = io.read("tracker.save")
+  var tracker = Tracker.restore(save, Clock.monotonic(), last + 1)
+  mark = mark_of(save)
+  saved_at = if is_upgrade { events.size } else { events.find(mark) else fail SaveNotInRecord {} }
+  io.save("tracker.restart", twice(last + 1))
+  if is_upgrade { record.add([mark]) }
+
+  // A saved attempt is stale if its order has ended, or has been started again since the save.
   for order, at in latest(events) {
     if events[at] is :ended(_) or at > saved_at { _ = tracker.abandon(order) }
   }
+
+  tracker
 }
 
 // Starts each order that should be open and isn't. The saved capacity may be too low for them.
@@ -241,14 +259,16 @@ fn latest(events: [Event]) -> Map<OrderId, Int> {
 
 fn mark_of(save: [u8]) -> Event { :saved(xxh.xxh64(save)) }
 
-// Where a save's mark is. A save from before the record had any marks is given one now.
-fn place_of(save: [u8], events: [Event]) -> Int {
-  if events.find(mark_of(save)) is some(at) { return at }
-  if events.any(event => event is :saved(_)) { fail SaveNotInRecord {} }
-  record.add([mark_of(save)])
-  events.size
-}
+fn has_marks(events: [Event]) -> Bool { events.any(event => event is :saved(_)) }
+
+// A restart number is written twice, so that damage to it shows.
+fn twice(number: Int) -> Text { "{number} {number}" }
 ```
+
+`open_tracker` tells for itself whether this is the first start, and works after a kill at any
+point. Once it has returned a tracker, it fails if the save or the restart number is missing or
+damaged, and changes nothing. It only makes a new tracker again if both files and the record's marks
+are all gone.
 
 ### Your record
 It's a list of events, which may be a table in your database. `record.add` only returns once they
@@ -275,6 +295,7 @@ So store what's left to do, such as a retry, in the same transaction.
 
 A save from before you kept marks still restores, while the record has none. The routine can't tell
 which attempt at an order such a save has, so change over at a deploy, with a save made last of all.
+A record that's been lost has no marks either, so have `record.events` fail in that case.
 
 ### What a restore does
 A save takes at most 64 bytes for each open order and each worker, and 256 more, whatever the
@@ -435,8 +456,9 @@ That a damaged save is refused is tested, with every shorter start of one, every
 every change of one byte. So is a save's size, with the numbers that take the most bytes.
 
 **The routine for saving and restoring is only tested.** demo/routine.tests runs it beside a model
-in which no ending is undone, through crashes that go back to any save that's kept. test/routine.sh
-checks that it's the routine above, and runs it on a real disk.
+in which no ending is undone, through crashes that go back to any save that's kept. It also kills starts
+and saves partway, and damages their files. test/routine.sh checks that it's the routine above, and
+runs it on a real disk.
 
 tests/redelivery.tests runs an order beside a model of which tasks are done. If each reading has its
 own number, the order only completes when its first task is done, however often tasks are delivered

@@ -11,7 +11,7 @@ with Fs, Disk, FileInfo, FileControl = FakeDisk.new()
 type Service { tracker: Tracker, worker: Worker, kept: List<Batch> = [] }
 
 fn Service.new() -> Service {
-  var tracker = first_start()
+  var (tracker, _) = open_tracker(1h)
   worker = Worker.new(tracker.add_worker())
   _ = store(tracker)
   Service { tracker, worker }
@@ -69,7 +69,7 @@ fn Service.save(edit self) {
 
 // Returns the first task of each order that's started afresh.
 fn Service.crash(edit self, time_limit: Duration = 1h) -> List<Task> {
-  (tracker, afresh) = restart(time_limit)
+  (tracker, afresh) = open_tracker(time_limit)
   @tracker = tracker
   afresh
 }
@@ -151,6 +151,7 @@ test "a save from before the record had marks keeps its orders, apart from those
   io.save("tracker.restart", "0")
   record.add([:started(101), :started(102), :ended(102)])
 
+  interrupt(each(0..=many_changes), each(false, true), can_open)
   var service = Service { tracker, worker }
   expect service.crash().is_empty()
   service.abandon(103)
@@ -159,11 +160,6 @@ test "a save from before the record had marks keeps its orders, apart from those
   io.save("tracker.save", save)
   _ = only_task(service.crash(), 103)
   expect service.expire_after(3s).sorted() == [100, 101]
-}
-
-// README.md doesn't say how to tell a first start, so this is the obvious way.
-fn open_tracker(time_limit: Duration) -> (Tracker, List<Task>) {
-  if io.exists("tracker.restart") { restart(time_limit) } else { (first_start(), []) }
 }
 
 // More than any one call of the routine makes to the disk.

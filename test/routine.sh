@@ -10,10 +10,11 @@ rm -rf tmp/routine
 mkdir -p tmp/routine
 cat > tmp/routine.stet <<'END'
 import orderxor { Batch, Worker }
-import /demo/routine { discard, first_start, record_endings, restart, start, store, to_resend }
+import /demo/routine { discard, open_tracker, record_endings, start, store, to_resend }
 
 fn main() {
-  var tracker = first_start(), worker = Worker.new(tracker.add_worker()), kept = List<Batch>()
+  var (tracker, _) = open_tracker(1h)
+  var worker = Worker.new(tracker.add_worker()), kept = List<Batch>()
   var first = start(edit tracker, 100, 1h)
   worker.finish(first.spawn())
   kept.push(worker.flush() else panic("a task was finished"))
@@ -24,7 +25,7 @@ fn main() {
   discard(edit kept, store(tracker))
   Console.print("kept {kept.map(batch => batch.sequence)}")
   for _ in 0..2 {
-    tracker = restart(1h).0
+    tracker = open_tracker(1h).0
     for batch in to_resend(kept, tracker.workers()) {
       completed = tracker.apply(batch)
       record_endings(completed)
@@ -38,4 +39,4 @@ stet build tmp/routine.stet --dev -o tmp/routine/run
 cd tmp/routine
 ./run > printed
 printf 'kept [1]\ncompleted [100]\ncompleted []\n' | diff - printed
-test "$(cat tracker.restart)" = 2
+test "$(cat tracker.restart)" = "2 2"
