@@ -33,8 +33,8 @@ ending or a batch that was undone doesn't count.
 14. A change of capacity that's refused changes nothing. One that's accepted keeps the tracker's id,
     restart number, open orders and workers, so the rules above hold across it.
 15. Each lowering of the capacity gives its spare memory back once the orders that were open at it
-    have ended. A later lowering can hold up a quarter of the earlier capacity, and no more. Giving
-    memory back never loses or changes an open order.
+    have ended, and at once if there were none. A later lowering can hold up a quarter of the
+    earlier capacity, and no more. Giving memory back never loses or changes an open order.
 16. For a caller who follows README.md's routine, an attempt whose ending was recorded never ends
     again or affects its retry, however often they restore. An order that should be open, but whose
     attempt was lost, is started afresh, and other saved orders keep their progress.

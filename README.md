@@ -277,7 +277,7 @@ small one to try the routine with.
 
 | Record | When | Keep it until |
 |-|-|-|
-| `:started(order)` | After each `start`, retries too, before you send its task or accept the order | You drop a later ending of that order. Drop the two together, or it's started afresh. |
+| `:started(order)` | The routine's `start` does it, so use that for retries too. It has to return before you accept the order | You drop a later ending of that order. Drop every start before an ending along with it, or the order is started afresh. |
 | `:ended(order)` | After `apply` or `expire` returns the order, or `abandon` returns true, before you act on that | It's before the mark of the oldest stored save that you might restore. |
 | `:saved(hash)`, a save's *mark* | `store` does it, just before it stores the save | You'd no longer restore that save. |
 
@@ -456,9 +456,9 @@ That a damaged save is refused is tested, with every shorter start of one, every
 every change of one byte. So is a save's size, with the numbers that take the most bytes.
 
 **The routine for saving and restoring is only tested.** demo/routine.tests runs it beside a model
-in which no ending is undone, through crashes that go back to any save that's kept. It also kills starts
-and saves partway, and damages their files. test/routine.sh checks that it's the routine above, and
-runs it on a real disk.
+in which no ending is undone, through crashes that go back to any save that's kept. It also kills
+starts and saves partway, and damages their files. test/routine.sh checks that it's the routine
+above, and runs it on a real disk.
 
 tests/redelivery.tests runs an order beside a model of which tasks are done. If each reading has its
 own number, the order only completes when its first task is done, however often tasks are delivered

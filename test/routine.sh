@@ -1,6 +1,6 @@
 #!/bin/sh
-# Checks that README.md's routine for saving and restoring is the one that's tested, since users will
-# copy it. Then runs it through two crashes, on a real disk.
+# Checks that README.md's routine for saving and restoring is the one that's tested, since users
+# will copy it. Then runs it through two crashes, on a real disk.
 set -eu
 
 sed -n '/^import io$/,/^```$/p' README.md | sed -e '$d' -e 's|shop/orderxor|orderxor|' \
