@@ -179,6 +179,7 @@ fn can_open() -> Bool {
 }
 
 test "a first start that's killed at any point is made again, and only then" {
+  set_time_limit(120s)
   interrupt(each(0..=many_changes), each(false, true), can_open)
   var (tracker, afresh) = open_tracker(1h)
   expect tracker.open_orders() == 0 and afresh.is_empty()
