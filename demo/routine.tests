@@ -162,6 +162,48 @@ test "a save from before the record had marks keeps its orders, apart from those
   expect service.expire_after(3s).sorted() == [100, 101]
 }
 
+test "the saved capacity is raised just as far as the lost orders need" {
+  var service = Service.new()
+  service.tracker.set_capacity(1)
+  _ = service.start(1)
+  service.save()
+  service.tracker.set_capacity(10)
+  for order in 2..=u64(3) { _ = service.start(order) }
+
+  expect service.crash().map(task => task.order) == [2, 3]
+  for order in 1..=u64(3) { expect service.tracker.is_open(order) }
+  expect service.tracker.capacity() == 3
+  expect service.start(4) fails :full
+}
+
+test "an earlier routine's restart file is only read while the record has no marks" {
+  var earlier = Tracker.new(3, 7)
+  _ = start(edit earlier, 1, 1h)
+  io.save("tracker.save", earlier.save(Clock.monotonic()))
+  io.save("tracker.restart", "4")
+
+  (tracker, afresh) = open_tracker(1h)
+  expect tracker.is_open(1) and afresh.is_empty()
+  expect io.read_text("tracker.restart") == "5 5"
+
+  io.save("tracker.restart", "5")
+  before = copy Fs.files
+  expect open_tracker(1h) fails DamagedRestartFile {}
+  expect Fs.files == before
+}
+
+test "an earlier routine's unfinished first start fails until its restart file is removed" {
+  io.save("tracker.restart", "0")
+  before = copy Fs.files
+  expect open_tracker(1h) fails io.Error { path: "tracker.save", reason: :missing, .. }
+  expect Fs.files == before
+
+  io.remove("tracker.restart")
+  (tracker, afresh) = open_tracker(1h)
+  expect tracker.open_orders() == 0 and afresh.is_empty()
+  expect io.read_text("tracker.restart") == "0 0"
+}
+
 // More than any one call of the routine makes to the disk.
 const many_changes = 40
 

@@ -1,5 +1,5 @@
 import orderxor { Batch, Tracker, Worker }
-import ./helpers { far_off, report }
+import ./helpers { at, far_off, report, tracker_and_worker }
 
 test "an abandoned attempt's reports neither complete nor spoil its retry" {
   var tracker = Tracker.new(1, 7), worker = Worker.new(tracker.add_worker())
@@ -37,6 +37,15 @@ test "skipping a lost batch lets later ones in, and doesn't complete its order" 
   expect tracker.apply(batches[64]) == [64]
   expect tracker.apply(batches[0]) fails :repeated
   expect tracker.is_open(0)
+}
+
+test "a batch that's skipped before it's made is refused as a repeat, and its order times out" {
+  var (tracker, worker) = tracker_and_worker()
+  tracker.skip_batch(worker.id, 0)
+  (first, second) = (tracker.start(100, at(5)), tracker.start(101, at(5)))
+  expect tracker.apply(report(edit worker, first)) fails :repeated
+  expect tracker.apply(report(edit worker, second)) == [101]
+  expect tracker.expire(at(6)) == [100]
 }
 
 test "a removed worker's batches are refused, and its id isn't issued again" {

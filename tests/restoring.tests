@@ -153,3 +153,29 @@ test "old and new workers finish old and new tasks, which travel as bytes" {
   expect from_new is some(batch) and tracker.apply(batch) == [100]
   expect from_old is some(batch) and tracker.apply(batch) == [200]
 }
+
+test "after falling back on an older save, a worker is held up until its lost batches are skipped" {
+  var (tracker, worker) = tracker_and_worker()
+  save = tracker.save(at(0))
+  for order in 1..=u64(100) {
+    expect tracker.apply(report(edit worker, tracker.start(order, far_off))) == [order]
+  }
+
+  tracker = Tracker.restore(save, at(0), 1)
+  batch = report(edit worker, tracker.start(500, far_off))
+  expect tracker.apply(batch) fails :too_early(0)
+  for sequence in 0..=35 { tracker.skip_batch(worker.id, sequence) }
+  expect tracker.apply(batch) fails :too_early(36)
+  tracker.skip_batch(worker.id, 36)
+  expect tracker.apply(batch) == [500]
+}
+
+test "an order that was overdue at the save completes if it's reported before an expiry" {
+  var (tracker, worker) = tracker_and_worker()
+  task = tracker.start(100, at(5))
+  _ = tracker.start(101, at(5))
+
+  tracker = Tracker.restore(tracker.save(at(10)), at(500), 1)
+  expect tracker.apply(report(edit worker, task)) == [100]
+  expect tracker.expire(at(500)) == [101]
+}

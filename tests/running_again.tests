@@ -2,7 +2,7 @@
 
 import orderxor { Task, Tracker, Worker }
 import random
-import ./helpers { at, far_off, received, report }
+import ./helpers { at, far_off, received, report, tracker_and_worker }
 
 const task_count = 7
 
@@ -123,6 +123,15 @@ test "an order completes without a crashed run's child, whose late report doesn'
   retry = tracker.start(100, at(30))
   expect tracker.apply(report(edit worker, first_charge)).is_empty()
   expect tracker.apply(report(edit worker, retry)) == [100]
+}
+
+test "a rerun that spawns nothing completes its order without the crashed run's child" {
+  var (tracker, worker) = tracker_and_worker()
+  message = tracker.start(100, far_off).into_bytes()
+  var crashed = received(message, 1)
+  ship = crashed.spawn()
+  expect tracker.apply(report(edit worker, received(message, 2))) == [100]
+  expect tracker.apply(report(edit worker, ship)).is_empty()
 }
 
 test "with a fixed number, a crashed run's charge counts as the next run's" {
