@@ -155,13 +155,14 @@ pub type Event = started(OrderId) | ended(OrderId) | saved(u64)
 pub type DamagedRestartFile {}
 pub type SaveNotInRecord {}
 
-const unfinished = "first start"  // In place of a restart number, until that start is over.
+const save_path = "tracker.save"
+const restart_path = "tracker.restart"
 
 // 1. At every start, once any old tracker has stopped. Send on the tasks that it returns, which are
 // the first ones of the orders that it started afresh.
 pub fn open_tracker(time_limit: Duration) -> (Tracker, List<Task>) {
   events = record.events()
-  var tracker = if is_first_start(events) { first_start() } else { restart(events) }
+  var tracker = new_or_restored(events)
   afresh = start_lost(edit tracker, events, time_limit)
   (tracker, afresh)
 }
@@ -183,8 +184,11 @@ pub fn record_endings(orders: [OrderId]) {
 pub fn store(tracker: Tracker) -> List<KnownWorker> {
   at_save = tracker.workers()
   save = tracker.save(Clock.monotonic())
+
+  // The mark comes first. A kill in between then leaves a spare mark, which does no harm. The other
+  // way round, it would leave a save with no mark, which every start would refuse.
   record.add([mark_of(save)])
-  io.save("tracker.save", save)
+  io.save(save_path, save)
   at_save
 }
 
@@ -202,39 +206,56 @@ pub fn to_resend(kept: [Batch], restored: [KnownWorker]) -> List<Batch> {
   })
 }
 
-fn is_first_start(events: [Event]) -> Bool {
-  if io.exists("tracker.restart") { return io.read_text("tracker.restart") == unfinished }
-  not io.exists("tracker.save") and not has_marks(events)
+fn new_or_restored(events: [Event]) -> Tracker {
+  has_marks = events.any(event => event is :saved(_))
+  if not (io.exists(restart_path) or io.exists(save_path) or has_marks) { return first_start() }
+
+  match RestartFile.load() {
+    :unfinished_first_start => first_start()
+    :number(last) => if has_marks { restart(last, events) } else { upgrade(last, events) }
+    :earlier_form(_) if has_marks => fail DamagedRestartFile {}  // It's been cut short.
+    :earlier_form(last) => upgrade(last, events)
+  }
 }
 
 fn first_start() -> Tracker {
-  io.save("tracker.restart", unfinished)
+  RestartFile.unfinished_first_start.store()
   tracker = Tracker.new(1_000_000, u64(Random.below(Int.max_value())))
   _ = store(tracker)
-  io.save("tracker.restart", twice(0))
+  RestartFile.number(0).store()
   tracker
 }
 
 // The new restart number is stored before any order starts, so that no crash can lead to its reuse.
-fn restart(events: [Event]) -> Tracker {
-  is_upgrade = not has_marks(events)  // An earlier routine stored the number once, and no mark.
-  text = io.read_text("tracker.restart")
-  last = text.cut(' ').0.to_int() else fail DamagedRestartFile {}
-  if text != twice(last) and not (is_upgrade and text == "{last}") { fail DamagedRestartFile {} }
+fn restart(last: Int, events: [Event]) -> Tracker {
+  var (tracker, mark) = restore_after(last)
+  saved_at = events.find(mark) else fail SaveNotInRecord {}
+  RestartFile.number(last + 1).store()
+  abandon_stale(edit tracker, events, saved_at)
+  tracker
+}
 
-  save = io.read("tracker.save")
-  var tracker = Tracker.restore(save, Clock.monotonic(), last + 1)
-  mark = mark_of(save)
-  saved_at = if is_upgrade { events.size } else { events.find(mark) else fail SaveNotInRecord {} }
-  io.save("tracker.restart", twice(last + 1))
-  if is_upgrade { record.add([mark]) }
+// A restart from an earlier routine's save, which has no mark and is taken to follow every event.
+// Its mark comes after the number, since a file in the earlier form is refused once there's a mark.
+fn upgrade(last: Int, events: [Event]) -> Tracker {
+  var (tracker, mark) = restore_after(last)
+  RestartFile.number(last + 1).store()
+  record.add([mark])
+  abandon_stale(edit tracker, events, saved_at: events.size)
+  tracker
+}
 
-  // A saved attempt is stale if its order has ended, or has been started again since the save.
+// Restores the stored save with the next restart number. Returns the tracker, and the save's mark.
+fn restore_after(last: Int) -> (Tracker, Event) {
+  save = io.read(save_path)
+  (Tracker.restore(save, Clock.monotonic(), last + 1), mark_of(save))
+}
+
+// A saved attempt is stale if its order has ended, or has been started again since the save.
+fn abandon_stale(edit tracker: Tracker, events: [Event], saved_at: Int) {
   for order, at in latest(events) {
     if events[at] is :ended(_) or at > saved_at { _ = tracker.abandon(order) }
   }
-
-  tracker
 }
 
 // Starts each order that should be open and isn't. The saved capacity may be too low for them.
@@ -259,10 +280,25 @@ fn latest(events: [Event]) -> Map<OrderId, Int> {
 
 fn mark_of(save: [u8]) -> Event { :saved(xxh.xxh64(save)) }
 
-fn has_marks(events: [Event]) -> Bool { events.any(event => event is :saved(_)) }
+// All that the restart file may hold. Each number is that of the latest restart.
+type RestartFile = unfinished_first_start | number(Int) | earlier_form(Int)
 
-// A restart number is written twice, so that damage to it shows.
-fn twice(number: Int) -> Text { "{number} {number}" }
+fn RestartFile.contents(self) -> Text {
+  match self {
+    :unfinished_first_start => "first start"
+    :number(last) => "{last} {last}"  // It's written twice, so that damage to it shows.
+    :earlier_form(last) => "{last}"   // Only an earlier routine wrote this.
+  }
+}
+
+fn RestartFile.store(self) { io.save(restart_path, @contents()) }
+
+fn RestartFile.load() -> RestartFile {
+  text = io.read_text(restart_path)
+  var forms: List<RestartFile> = [:unfinished_first_start]
+  if text.cut(' ').0.to_int() is some(last) { forms.extend([:number(last), :earlier_form(last)]) }
+  forms.first_where(form => form.contents() == text) else fail DamagedRestartFile {}
+}
 ```
 
 `open_tracker` tells for itself whether this is the first start, and works after a kill at any
