@@ -5,7 +5,7 @@
 // each group of blocks. Clearing a deadline leaves the bounds too early, which only costs a scan
 // when they come due. That scan makes them exact again.
 
-import ./directory { Capacity }
+import ./directory { SlotCount }
 import ./lists
 
 const fan_out = 64  // The slots in a block, and the blocks in a group.
@@ -19,25 +19,25 @@ pub type Deadlines {
   claim @slots.size <= 0xffff_ffff
   claim are_bounds(@blocks, @slots) and are_bounds(@groups, @blocks)
 
-pub fn Deadlines.new(capacity: Capacity) -> Deadlines {
-  claim result.slots.size == capacity
+pub fn Deadlines.new(slot_count: SlotCount) -> Deadlines {
+  claim result.slots.size == slot_count
   claim every deadline in result.slots { deadline == no_deadline }
 
   Deadlines {
-    slots: List.filled(capacity, no_deadline),
-    blocks: List.filled(capacity.ceil_div(fan_out), no_deadline),
-    groups: List.filled(capacity.ceil_div(fan_out * fan_out), no_deadline),
+    slots: List.filled(slot_count, no_deadline),
+    blocks: List.filled(slot_count.ceil_div(fan_out), no_deadline),
+    groups: List.filled(slot_count.ceil_div(fan_out * fan_out), no_deadline),
   }
 }
 
 // Drops slots from the end, or adds some that have no deadline.
-pub fn Deadlines.resize(edit self, size: Capacity) {
-  claim @slots.size == size
+pub fn Deadlines.resize(edit self, slot_count: SlotCount) {
+  claim @slots.size == slot_count
   claim every slot, deadline in @slots { deadline == ((old @slots).get(slot) else no_deadline) }
 
-  lists.resize(edit @slots, size, no_deadline)
-  lists.resize(edit @blocks, size.ceil_div(fan_out), no_deadline)
-  lists.resize(edit @groups, size.ceil_div(fan_out * fan_out), no_deadline)
+  lists.resize(edit @slots, slot_count, no_deadline)
+  lists.resize(edit @blocks, slot_count.ceil_div(fan_out), no_deadline)
+  lists.resize(edit @groups, slot_count.ceil_div(fan_out * fan_out), no_deadline)
 }
 
 pub fn Deadlines.set(edit self, slot: u32, deadline: MonotonicTime) {

@@ -1,13 +1,13 @@
 fn at(seconds: Int) -> MonotonicTime { MonotonicTime.distant_past() + 1s * seconds }
 
 // Both sides of a block's edge and of a group's, and the last slot of a short block.
-const capacity = 8200
+const slot_count = 8200
 const edges: List<u32> = [0, 1, 63, 64, 65, 4095, 4096, 4097, 8191, 8192, 8199]
 
 type Step = set(u8, u8) | clear(u8) | sweep(u8) | cut_and_regrow(u8)
 
 test "deadlines agree with a Map, even if time runs backward" (steps: List<Step>) {
-  var deadlines = Deadlines.new(capacity), model = Map<u32, u8>()
+  var deadlines = Deadlines.new(slot_count), model = Map<u32, u8>()
   for step in steps + [:sweep(255)] {
     match step {
       :set(pick, time) => {
@@ -23,7 +23,7 @@ test "deadlines agree with a Map, even if time runs backward" (steps: List<Step>
       :cut_and_regrow(pick) => {
         last = edges[Int(pick) % edges.size]
         deadlines.resize(last + 1)
-        deadlines.resize(capacity)
+        deadlines.resize(slot_count)
         model.retain((slot, _) => slot <= last)
       }
       :sweep(now) => {
@@ -36,7 +36,7 @@ test "deadlines agree with a Map, even if time runs backward" (steps: List<Step>
 }
 
 test "a sweep makes the bounds exact, so the next one has nothing to scan" {
-  var deadlines = Deadlines.new(capacity)
+  var deadlines = Deadlines.new(slot_count)
   deadlines.set(0, at(1))
   deadlines.set(1, at(9))
   deadlines.clear(0)

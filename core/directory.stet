@@ -5,7 +5,7 @@
 //
 // An order can't move when the capacity is lowered either, since its tasks name its slot. So there
 // may be more slots than the capacity. An order in one of those is a *straggler*, and its slot
-// isn't used again. A *high* straggler is one that's in the top fifth of all the slots.
+// isn't used again. A *high* straggler is one that's in or above `first_high_slot`.
 
 import ./ids
 import ./task { OrderId }
@@ -15,7 +15,11 @@ const vacant_chain = -1  // In proofs, a chain of slots that are in use has its 
 
 pub const max_capacity = 0xffff_ffff  // Slots are numbered in 32 bits.
 
+// How many orders may be open at once.
 pub type Capacity = Int where 1 <= it <= max_capacity
+
+// How many slots there's memory for. It's the capacity, or more while stragglers hold some up.
+pub type SlotCount = Int where 1 <= it <= max_capacity
 
 pub type Directory {
   salt: u64,  // Keeps anyone who chooses order ids from crowding them into one chain.
@@ -24,26 +28,26 @@ pub type Directory {
   next: List<u32>,  // Links an open slot into its bucket's chain, and a vacant one to the others.
   first_vacant: u32,
   pub readonly capacity: Capacity,
-  pub readonly size: u32,
+  pub readonly open_orders: u32,
   pub readonly high_stragglers: u32,
-  slots: ProofOnly<SpecMap<OrderId, u32>>,  // What the table stands for.
-  places: ProofOnly<List<Place>>,           // By slot.
+  by_order: ProofOnly<SpecMap<OrderId, u32>>,  // What the table stands for.
+  places: ProofOnly<List<Place>>,              // By slot.
 }
-  claim @size <= @capacity <= @orders.size <= end_of_chain
+  claim @open_orders <= @capacity <= @orders.size <= end_of_chain
   claim @heads.size == @orders.size and @next.size == @orders.size and @places.size == @orders.size
-  claim @size == @slots.size() and @size == @places.count(place => place.is_used())
+  claim @open_orders == @by_order.size() and @open_orders == @places.count(place => place.is_used())
   claim @high_stragglers
     == @places[first_high_slot(@capacity, @orders.size)..].count(place => place.is_used())
   // Each order has a slot of its own, in its bucket's chain. The other slots are vacant.
   claim every order: OrderId {
-    if @slots.get(order) is some(slot) {
+    if @by_order.get(order) is some(slot) {
       slot < @orders.size and @orders[slot] == order and @places[slot].is_used()
     }
   }
   claim every slot, place in @places {
     place.chain == chain_when_vacant(slot, @capacity)
       or place.chain == bucket_of(@orders[slot], @salt, @heads.size)
-        and @slots.get(@orders[slot]) is some(own)
+        and @by_order.get(@orders[slot]) is some(own)
         and own == slot
   }
   // Following a chain's links visits each of its slots once, from the highest to the lowest.
@@ -54,7 +58,7 @@ pub type Directory {
   claim every slot, place in @places { is_just_below(@places, @next[slot], place) }
 
 pub fn Directory.new(capacity: Capacity, salt: u64) -> Directory {
-  claim result.capacity == capacity and result.slot_count() == capacity and result.size == 0
+  claim result.capacity == capacity and result.slot_count() == capacity and result.open_orders == 0
   claim every order: OrderId { result.slot_of(order) is none }
 
   Directory {
@@ -66,9 +70,9 @@ pub fn Directory.new(capacity: Capacity, salt: u64) -> Directory {
     }),
     first_vacant: 0,
     capacity,
-    size: 0,
+    open_orders: 0,
     high_stragglers: 0,
-    slots: proof_only(SpecMap<OrderId, u32>()),
+    by_order: proof_only(SpecMap<OrderId, u32>()),
     places: proof_only(
       range_list(0, capacity).map(slot => Place { chain: vacant_chain, height: capacity - slot })
     ),
@@ -82,13 +86,13 @@ pub fn Directory.holding(held: [OrderId?], capacity: Capacity, salt: u64) -> Dir
   proved require held.count(order => order is not none) <= capacity
   proved require every slot, order in held { order is none or not held[..slot].has(order) }
   claim result.capacity == capacity and result.slot_count() == held.size
-  claim result.size == held.count(order => order is not none)
+  claim result.open_orders == held.count(order => order is not none)
   claim every slot, order in held { result.order_in(slot) == order }
 
   var heads = List.filled(held.size, end_of_chain), next = List.filled(held.size, end_of_chain)
-  var first_vacant = end_of_chain, size: u32 = 0, high_stragglers: u32 = 0
+  var first_vacant = end_of_chain, open_orders: u32 = 0, high_stragglers: u32 = 0
   first_high = first_high_slot(capacity, held.size)
-  spec var slots = SpecMap<OrderId, u32>()
+  spec var by_order = SpecMap<OrderId, u32>()
   spec places = range_list(0, held.size).map(slot => Place {
     chain: if held[slot] is some(order) {
       bucket_of(order, salt, held.size)
@@ -99,15 +103,16 @@ pub fn Directory.holding(held: [OrderId?], capacity: Capacity, salt: u64) -> Dir
   })
 
   for slot in reverse 0..held.size {
-    invariant size == slots.size() and size == held[slot..].count(order => order is not none)
-    invariant size == places[slot..].count(place => place.is_used())
+    invariant open_orders == by_order.size()
+    invariant open_orders == held[slot..].count(order => order is not none)
+    invariant open_orders == places[slot..].count(place => place.is_used())
     invariant high_stragglers == places[max(slot, first_high)..].count(place => place.is_used())
     invariant every order: OrderId {
-      if slots.get(order) is some(own) { slot <= own < held.size and held[own] == order }
+      if by_order.get(order) is some(own) { slot <= own < held.size and held[own] == order }
     }
 
     invariant every done in slot..held.size {
-      if held[done] is some(order) { slots.get(order) is some(own) and own == done }
+      if held[done] is some(order) { by_order.get(order) is some(own) and own == done }
     }
 
     // Each chain runs through its slots that are done, and any slot that's left is above them.
@@ -124,9 +129,9 @@ pub fn Directory.holding(held: [OrderId?], capacity: Capacity, salt: u64) -> Dir
 
     if held[slot] is some(order) {
       next[slot] = replace(edit heads[bucket_of(order, salt, held.size)], u32(slot))
-      size += 1
+      open_orders += 1
       if slot >= first_high { high_stragglers += 1 }
-      spec slots = slots.with_entry(order, u32(slot))
+      spec by_order = by_order.with_entry(order, u32(slot))
     } else if slot < capacity {
       next[slot] = replace(edit first_vacant, u32(slot))
     }
@@ -139,9 +144,9 @@ pub fn Directory.holding(held: [OrderId?], capacity: Capacity, salt: u64) -> Dir
     next,
     first_vacant,
     capacity,
-    size,
+    open_orders,
     high_stragglers,
-    slots: proof_only(slots),
+    by_order: proof_only(by_order),
     places: proof_only(places),
   }
 }
@@ -178,9 +183,9 @@ pub fn Directory.add(edit self, order: OrderId) -> u32? {
   proved require @slot_of(order) is none
   claim @capacity == old @capacity and @slot_count() == old @slot_count()
   claim @high_stragglers == old @high_stragglers
-  claim (result is none) == (old @size == @capacity)
+  claim (result is none) == (old @open_orders == @capacity)
   claim if result is some(slot) {
-    slot < @capacity and (old self).order_in(slot) is none and @size == old @size + 1
+    slot < @capacity and (old self).order_in(slot) is none and @open_orders == old @open_orders + 1
   } else {
     identical(self, old self)
   }
@@ -194,18 +199,18 @@ pub fn Directory.add(edit self, order: OrderId) -> u32? {
       == if result is some(new) and new == slot { some(order) } else { (old self).order_in(slot) }
   }
 
-  if @size == @capacity { return none }
+  if @open_orders == @capacity { return none }
 
   prove @places[..@capacity].count(place => place.is_used()) < @capacity  // So one is vacant.
   slot = @first_vacant
   bucket = @bucket(order)
-  @slots = proof_only(@slots.with_entry(order, slot))
+  @by_order = proof_only(@by_order.with_entry(order, slot))
   @places = proof_only(@places.with_item_at(slot, above(@places, @heads[bucket], bucket)))
   @first_vacant = @next[slot]
   @orders[slot] = order
   @next[slot] = @heads[bucket]
   @heads[bucket] = slot
-  @size += 1
+  @open_orders += 1
   slot
 }
 
@@ -214,7 +219,7 @@ pub fn Directory.add(edit self, order: OrderId) -> u32? {
 pub fn Directory.remove(edit self, slot: u32) -> OrderId {
   proved require @order_in(slot) is not none
   claim @capacity == old @capacity and @slot_count() == old @slot_count()
-  claim @size == old @size - 1
+  claim @open_orders == old @open_orders - 1
   claim (old self).order_in(slot) == result
   claim every other: OrderId {
     @slot_of(other) == if other == result { none } else { (old self).slot_of(other) }
@@ -241,7 +246,7 @@ pub fn Directory.remove(edit self, slot: u32) -> OrderId {
     @next[before] = @next[slot]
   }
 
-  @slots = proof_only(@slots.without(order))
+  @by_order = proof_only(@by_order.without(order))
   if slot < @capacity {
     @places = proof_only(@places.with_item_at(slot, above(@places, @first_vacant, vacant_chain)))
     @next[slot] = @first_vacant
@@ -253,7 +258,7 @@ pub fn Directory.remove(edit self, slot: u32) -> OrderId {
     if slot >= first_high_slot(@capacity, @orders.size) { @high_stragglers -= 1 }
   }
 
-  @size -= 1
+  @open_orders -= 1
   order
 }
 
@@ -277,11 +282,19 @@ fn bucket_of(order: OrderId, salt: u64, buckets: Size) -> Size {
   Int(ids.mix(order ^ salt).mul_high(u64(buckets)))
 }
 
-fn first_high_slot(capacity: Capacity, slots: Size) -> Size { max(capacity, slots * 4 / 5) }
+// Giving slots back rebuilds the tables, so it waits until it would keep at most this share of
+// them, or would free all that are spare. However the stragglers end, the rebuilds then cost about
+// five of the first in all. A lower share would mean fewer rebuilds, but could hold up more than
+// the extra quarter that Tracker.set_capacity allows.
+const kept_percent = 80
+
+fn first_high_slot(capacity: Capacity, slot_count: Size) -> Size {
+  max(capacity, slot_count * kept_percent / 100)
+}
 
 pub spec fn Directory.slot_count(self) -> Int { @orders.size }
 
-pub spec fn Directory.slot_of(self, order: OrderId) -> u32? { @slots.get(order) }
+pub spec fn Directory.slot_of(self, order: OrderId) -> u32? { @by_order.get(order) }
 
 pub spec fn Directory.order_in(self, slot: Int) -> OrderId? {
   if 0 <= slot < @places.size and @places[slot].is_used() { @orders[slot] } else { none }
@@ -295,10 +308,10 @@ pub spec fn Directory.used_before(self, end: Int) -> Int {
 }
 
 // A list of each slot's order has as many orders as the directory, if it stops after the last one.
-pub proof fn listing_keeps_the_size(directory: Directory, held: [OrderId?]) {
+pub proof fn listing_keeps_the_orders(directory: Directory, held: [OrderId?]) {
   require every slot, order in held { order == directory.order_in(slot) }
   require every slot in held.size..directory.slot_count() { directory.order_in(slot) is none }
-  claim held.count(order => order is not none) == directory.size
+  claim held.count(order => order is not none) == directory.open_orders
 
   end = min(held.size, directory.slot_count())
   prove held[..end].count(order => order is not none) == directory.used_before(end)

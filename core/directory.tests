@@ -20,7 +20,7 @@ fn compare(edit directory: Directory, edit model: Map<u64, u32>, steps: [u8]) {
       expect model.size == capacity
     }
 
-    expect directory.size == model.size and model.size <= capacity
+    expect directory.open_orders == model.size and model.size <= capacity
     high = model.count((_, slot) => slot >= capacity and 5 * (slot + 1) > 4 * directory.orders.size)
     expect directory.high_stragglers == high
     for other in 0..12 { expect directory.find(u64(other)) == model.get(u64(other)) }

@@ -261,7 +261,7 @@ pub fn Shop.deliver(edit self, position: Size) -> List<OrderId> fails BatchRefus
     }
   }
 
-  claim if succeeds { @has_given_room_back() }
+  claim if succeeds { @has_given_slots_back() }
 
   completed = @tracker.apply(@sent[position].batch)
   @sent[position].fate = :applied
@@ -296,7 +296,7 @@ pub fn Shop.skip(edit self, position: Int) fails BatchRefusal {
 }
 
 pub fn Shop.expire(edit self, now: MonotonicTime) {
-  claim @has_given_room_back()
+  claim @has_given_slots_back()
 
   @ended.extend(@tracker.expire(now))
 }
@@ -306,7 +306,7 @@ pub fn Shop.abandon(edit self, order: OrderId) {
 }
 
 pub fn Shop.set_capacity(edit self, capacity: Capacity) fails CapacityRefusal {
-  claim if succeeds { @has_given_room_back() }
+  claim if succeeds { @has_given_slots_back() }
 
   @tracker.set_capacity(capacity)
   for edit change in @changes { change.highest = max(change.highest, capacity) }
@@ -337,15 +337,15 @@ pub fn Shop.restart(edit self, then: MonotonicTime, now: MonotonicTime, number: 
 
 spec fn Shop.owes(self, attempt: Attempt) -> Tally { owed(@tasks, @workers, @sent, attempt) }
 
-// Once the orders that were open at a change have ended, the room is within a quarter of the
-// highest capacity since. If that's still the capacity, there's no spare room at all.
-spec fn Shop.has_given_room_back(self) -> Bool {
+// Once the orders that were open at a change have ended, the slot count is within a quarter of the
+// highest capacity since. If that's still the capacity, there are no spare slots at all.
+spec fn Shop.has_given_slots_back(self) -> Bool {
   every change in @changes {
     (any order: OrderId {
       @tracker.attempt_at(order) is some(open) and open.attempt.serial < change.next_serial
     })
-      or @tracker.room() == @tracker.capacity()
-      or @tracker.capacity() < change.highest and 4 * @tracker.room() <= 5 * change.highest
+      or @tracker.slot_count() == @tracker.capacity()
+      or @tracker.capacity() < change.highest and 4 * @tracker.slot_count() <= 5 * change.highest
   }
 }
 

@@ -2,7 +2,7 @@
 
 import bytes { Bytes }
 import ./deadlines { no_deadline }
-import ./directory { Capacity, max_capacity }
+import ./directory { Capacity, SlotCount, max_capacity }
 import ./entry { Entry }
 import ./envelope
 import ./restarts { Restart, numbers_through }
@@ -59,7 +59,7 @@ pub fn SavedOrder.deadline(self, now: MonotonicTime) -> MonotonicTime {
 }
 
 // How many slots a tracker needs for this capacity and these orders.
-pub fn Save.slot_count(self) -> Capacity {
+pub fn Save.slot_count(self) -> SlotCount {
   proved require @is_valid()
   claim result >= @capacity and every saved in @orders { saved.slot < result }
   claim result == @capacity or any saved in @orders { saved.slot == result - 1 }

@@ -64,6 +64,6 @@ test "an order that's beyond the capacity is restored to its own slot" {
   expect Save.from_bytes(save.to_bytes()) == save
 
   restored = Slots.restore(save, MonotonicTime.distant_past())
-  expect restored.directory.capacity == 1 and restored.entries.size == slot + 1
+  expect restored.directory.capacity == 1 and restored.slot_count() == slot + 1
   expect restored.directory.find(100) == slot and restored.entries[slot] == straggler.entry()
 }

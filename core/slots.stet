@@ -4,7 +4,7 @@
 // Tracker and not here.
 
 import ./deadlines { Deadlines, no_deadline }
-import ./directory { Capacity, Directory }
+import ./directory { Capacity, Directory, SlotCount }
 import ./entry { Entry }
 import ./lists
 import ./save { Save }
@@ -17,8 +17,8 @@ pub const lookahead = 16
 pub data Slots { directory: Directory, entries: List<Entry>, deadlines: Deadlines }
 
 pub fn Slots.new(capacity: Capacity, salt: u64) -> Slots {
-  claim result.has_size(capacity)
-  claim result.directory.capacity == capacity and result.directory.size == 0
+  claim result.have_one_slot_count() and result.slot_count() == capacity
+  claim result.directory.capacity == capacity and result.directory.open_orders == 0
   claim every slot in 0..capacity { result.is_vacant(slot) }
 
   Slots {
@@ -33,18 +33,18 @@ pub fn Slots.restore(save: Save, now: MonotonicTime) -> Slots {
   proved require save.is_valid()
   claim result.hold(save, now)
 
-  size = save.slot_count()
-  var held: List<OrderId?> = List.filled(size, none)
-  var entries = List.filled(size, entry.vacant), deadlines = Deadlines.new(size)
+  slot_count = save.slot_count()
+  var held: List<OrderId?> = List.filled(slot_count, none)
+  var entries = List.filled(slot_count, entry.vacant), deadlines = Deadlines.new(slot_count)
   for at, saved in save.orders {
-    invariant deadlines.slots.size == size and held.count(order => order is not none) == at
+    invariant deadlines.slots.size == slot_count and held.count(order => order is not none) == at
     invariant every done in save.orders[..at] {
       held[done.slot] == done.order
         and entries[done.slot] == done.entry()
         and deadlines.slots[done.slot] == done.deadline(now)
     }
 
-    invariant every slot in 0..size {
+    invariant every slot in 0..slot_count {
       held[slot] is none and entries[slot] == entry.vacant and deadlines.slots[slot] == no_deadline
         or any done in save.orders[..at] { done.slot == slot }
     }
@@ -57,42 +57,60 @@ pub fn Slots.restore(save: Save, now: MonotonicTime) -> Slots {
   Slots { directory: Directory.holding(held, save.capacity, save.id), entries, deadlines }
 }
 
+pub fn Slots.slot_count(self) -> Size { @entries.size }
+
 // Leaves each order in its slot, and keeps only the slots that those and the capacity need.
 pub fn Slots.set_capacity(edit self, capacity: Capacity, salt: u64) {
-  proved require @are_in_step() and @directory.size <= capacity
+  proved require @are_in_step() and @directory.open_orders <= capacity
   claim @directory.capacity == capacity and @hold_the_same_as(old self)
-  claim @entries.size == capacity or not @is_vacant(@entries.size - 1)
+  claim @slot_count() == capacity or not @is_vacant(@slot_count() - 1)
 
-  last_used = @entries.find_last_where(held => held != entry.vacant) else 0
-  size = max(capacity, last_used + 1)
-  if capacity == @directory.capacity and size == @entries.size { return }
-
-  lists.resize(edit @entries, size, entry.vacant)
-  @deadlines.resize(size)
-  held: List<OrderId?> = List.filled_by(size, slot => {
-    if @entries[slot] == entry.vacant { none } else { some(@directory.order_at(u32(slot))) }
-  })
-
-  proof directory.listing_keeps_the_size(@directory, held)
-  @directory = Directory.holding(held, capacity, salt)
+  needed = @needed_for(capacity)
+  if capacity != @directory.capacity or needed != @slot_count() { @rebuild(needed, capacity, salt) }
 }
 
-// Gives back the spare slots above the last order, once no high straggler is left. That rebuilds
-// the tables, so it waits until it frees a fifth of the slots, or all that are spare. However the
-// stragglers end, the rebuilds then cost about five of the first in all.
+// Gives back the spare slots above the last order, once no high straggler is left.
 pub fn Slots.trim(edit self, salt: u64) {
   proved require @are_in_step()
   claim @directory.capacity == old @directory.capacity and @hold_the_same_as(old self)
   claim @is_trimmed()
 
-  if @entries.size > @directory.capacity and @directory.high_stragglers == 0 {
-    @set_capacity(@directory.capacity, salt)
+  capacity = @directory.capacity
+  if @slot_count() > capacity and @directory.high_stragglers == 0 {
+    @rebuild(@needed_for(capacity), capacity, salt)
   }
+}
+
+// The fewest slots that cover both a capacity and the last slot that's in use.
+fn Slots.needed_for(self, capacity: Capacity) -> SlotCount {
+  proved require @are_in_step()
+  claim result >= capacity and every slot in result..@slot_count() { @is_vacant(slot) }
+  claim result == capacity or result <= @slot_count() and not @is_vacant(result - 1)
+
+  last_used = @entries.find_last_where(held => held != entry.vacant) else 0
+  max(capacity, last_used + 1)
+}
+
+// Makes all three tables this long, with each order still in its slot.
+fn Slots.rebuild(edit self, slot_count: SlotCount, capacity: Capacity, salt: u64) {
+  proved require @are_in_step() and @directory.open_orders <= capacity <= slot_count
+  proved require every slot in slot_count..@slot_count() { @is_vacant(slot) }
+  claim @slot_count() == slot_count and @directory.capacity == capacity
+  claim @hold_the_same_as(old self)
+
+  lists.resize(edit @entries, slot_count, entry.vacant)
+  @deadlines.resize(slot_count)
+  held: List<OrderId?> = List.filled_by(slot_count, slot => {
+    if @entries[slot] == entry.vacant { none } else { some(@directory.order_at(u32(slot))) }
+  })
+
+  proof directory.listing_keeps_the_orders(@directory, held)
+  @directory = Directory.holding(held, capacity, salt)
 }
 
 // Returns the orders that had these slots.
 pub fn Slots.release_all(edit self, slots: [u32]) -> List<OrderId> {
-  proved require @has_size(@entries.size) and slots.all_distinct(slot => slot)
+  proved require @have_one_slot_count() and slots.all_distinct(slot => slot)
   proved require every slot in slots { @directory.order_in(slot) is not none }
   claim @has_released(old self, slots, result)
 
@@ -111,7 +129,7 @@ pub fn Slots.release_all(edit self, slots: [u32]) -> List<OrderId> {
 
 // Every attempt ends here, whatever the reason.
 pub fn Slots.release(edit self, slot: u32) -> OrderId {
-  proved require @has_size(@entries.size) and @directory.order_in(slot) is not none
+  proved require @have_one_slot_count() and @directory.order_in(slot) is not none
   claim @has_released(old self, [slot], [result])
 
   @entries[slot] = entry.vacant
@@ -119,8 +137,8 @@ pub fn Slots.release(edit self, slot: u32) -> OrderId {
   @directory.remove(slot)
 }
 
-pub spec fn Slots.has_size(self, size: Int) -> Bool {
-  @directory.slot_count() == size and @entries.size == size and @deadlines.slots.size == size
+pub spec fn Slots.have_one_slot_count(self) -> Bool {
+  @directory.slot_count() == @slot_count() and @deadlines.slots.size == @slot_count()
 }
 
 pub spec fn Slots.is_vacant(self, slot: Int) -> Bool {
@@ -131,7 +149,7 @@ pub spec fn Slots.is_vacant(self, slot: Int) -> Bool {
 
 // Each slot is vacant in all three tables, or else has both an order and an entry.
 pub spec fn Slots.are_in_step(self) -> Bool {
-  @has_size(@entries.size) and every slot, held in @entries {
+  @have_one_slot_count() and every slot, held in @entries {
     @is_vacant(slot) or @directory.order_in(slot) is not none and held != entry.vacant
   }
 }
@@ -139,18 +157,18 @@ pub spec fn Slots.are_in_step(self) -> Bool {
 // There are only more slots than the capacity if one of the extra ones is in use, and then at most
 // a quarter more than it needs.
 pub spec fn Slots.is_trimmed(self) -> Bool {
-  @entries.size == @directory.capacity or any slot in @directory.capacity..@entries.size {
-    not @is_vacant(slot) and 4 * @entries.size <= 5 * (slot + 1)
+  @slot_count() == @directory.capacity or any slot in @directory.capacity..@slot_count() {
+    not @is_vacant(slot) and 4 * @slot_count() <= 5 * (slot + 1)
   }
 }
 
 // Both have the same orders in the same slots. A slot that only one of them has is vacant.
 pub spec fn Slots.hold_the_same_as(self, before: Slots) -> Bool {
-  @has_size(@entries.size)
-    and @directory.size == before.directory.size
-    and (every slot in @entries.size..before.entries.size { before.is_vacant(slot) })
+  @have_one_slot_count()
+    and @directory.open_orders == before.directory.open_orders
+    and (every slot in @slot_count()..before.slot_count() { before.is_vacant(slot) })
     and every slot, held in @entries {
-      if slot < before.entries.size {
+      if slot < before.slot_count() {
         @directory.order_in(slot) == before.directory.order_in(slot)
           and held == before.entries[slot]
           and @deadlines.slots.get(slot) == before.deadlines.slots.get(slot)
@@ -162,29 +180,30 @@ pub spec fn Slots.hold_the_same_as(self, before: Slots) -> Bool {
 
 // Each saved order is in its own slot, and the other slots are vacant.
 pub spec fn Slots.hold(self, save: Save, now: MonotonicTime) -> Bool {
-  @has_size(@entries.size)
+  @have_one_slot_count()
     and @directory.capacity == save.capacity
     and @is_trimmed()
-    and @directory.size == save.orders.size
+    and @directory.open_orders == save.orders.size
     and (every saved in save.orders {
       @directory.order_in(saved.slot) == saved.order
         and @entries.get(saved.slot) == saved.entry()
         and @deadlines.slots.get(saved.slot) == saved.deadline(now)
     })
-    and every slot in 0..@entries.size {
+    and every slot in 0..@slot_count() {
       @is_vacant(slot) or any saved in save.orders { saved.slot == slot }
     }
 }
 
 // These slots had these orders, and are now vacant. The other slots are as they were.
 pub spec fn Slots.has_released(self, before: Slots, slots: [u32], orders: [OrderId]) -> Bool {
-  @has_size(before.entries.size)
+  @have_one_slot_count()
+    and @slot_count() == before.slot_count()
     and @directory.capacity == before.directory.capacity
-    and @directory.size == before.directory.size - slots.size
+    and @directory.open_orders == before.directory.open_orders - slots.size
     and orders.size == slots.size
     and (every at, slot in slots { before.directory.order_in(slot) == orders[at] })
     and (every slot in slots { @is_vacant(slot) })
-    and every slot in 0..@entries.size {
+    and every slot in 0..@slot_count() {
       (any released in slots { released == slot })
         or @directory.order_in(slot) == before.directory.order_in(slot)
           and @entries[slot] == before.entries[slot]

@@ -20,7 +20,7 @@ pub unique type Tracker {
   next_worker: Int,
 }
   // Each slot is vacant in all three tables, or else holds an attempt that isn't complete yet.
-  claim @slots.has_size(@slots.entries.size)
+  claim @slots.have_one_slot_count()
   claim every slot, held in @slots.entries {
     @slots.is_vacant(slot)
       or @slots.directory.order_in(slot) is not none
@@ -41,7 +41,7 @@ pub unique type Tracker {
   claim every pub method { @id == old @id }
   // The tracker never grows by itself. Directory claims that its orders are within its capacity.
   claim every pub method except [set_capacity] {
-    @capacity() == old @capacity() and @slots.entries.size <= old @slots.entries.size
+    @capacity() == old @capacity() and @slot_count() <= old @slot_count()
   }
   claim every pub method except [start, expire, abandon, apply] { @next_serial == old @next_serial }
   claim every pub method except [start, expire, abandon, apply, set_capacity] {
@@ -120,7 +120,7 @@ pub data KnownWorker { id: WorkerId, oldest_missing: Sequence }
 // tracker, and it seeds the task ids and the hash tables.
 pub fn Tracker.new(capacity: Capacity, id: TrackerId) -> Tracker {
   claim result.id == id and result.capacity() == capacity and result.open_orders() == 0
-  claim result.slots.has_size(capacity)
+  claim result.slot_count() == capacity
   claim every order: OrderId { result.attempt_at(order) is none }
   claim every worker: WorkerId { not result.knows(worker) }
 
@@ -201,7 +201,8 @@ fn Tracker.snapshot(self, now: MonotonicTime) -> Save {
 pub fn Tracker.capacity(self) -> Capacity { @slots.directory.capacity }
 
 // Raises or lowers the capacity, which counts from the next start. A change takes time in
-// proportion to the larger of the two.
+// proportion to the memory that the tracker holds, before or after it. While an open order holds
+// some up, that can be far more than either capacity needs.
 //
 // A lower capacity gives the spare memory back, though an open order may hold some of it up. That's
 // given back by the first `apply` or `expire` to finish once the orders that are open now have
@@ -213,13 +214,13 @@ pub fn Tracker.set_capacity(edit self, capacity: Capacity) fails CapacityRefusal
   claim @open_orders() == old @open_orders()
   claim every order: OrderId { @attempt_at(order) == (old self).attempt_at(order) }
   claim if succeeds { @slots.is_trimmed() }
-  claim if succeeds and @open_orders() == 0 { @slots.has_size(capacity) }
+  claim if succeeds and @open_orders() == 0 { @slot_count() == capacity }
 
   if capacity < @open_orders() { fail :below_open_orders }
   @slots.set_capacity(capacity, @id)
 }
 
-pub fn Tracker.open_orders(self) -> Size { @slots.directory.size }
+pub fn Tracker.open_orders(self) -> Size { @slots.directory.open_orders }
 
 pub fn Tracker.is_open(self, order: OrderId) -> Bool {
   claim result == (@attempt_at(order) is not none)
@@ -408,7 +409,7 @@ pub fn Tracker.apply(edit self, batch: Batch) -> List<OrderId> fails BatchRefusa
 
     // A batch may have come from bytes, and so may name a slot that no attempt ever had.
     slot = update.attempt.slot
-    if slot < @slots.entries.size and @slots.entries[slot].absorb(update) {
+    if slot < @slots.slot_count() and @slots.entries[slot].absorb(update) {
       @slots.directory.prefetch_slot(slot)
       completed.push(slot)
     }
@@ -462,7 +463,7 @@ internal spec fn Tracker.attempt_at(self, order: OrderId) -> OpenAttempt? {
 }
 
 // How many orders the tracker has allocated memory for.
-internal spec fn Tracker.room(self) -> Int { @slots.entries.size }
+internal spec fn Tracker.slot_count(self) -> Int { @slots.slot_count() }
 
 internal spec fn OpenAttempt.after(self, updates: [Update]) -> OpenAttempt {
   OpenAttempt { ..self, tally: @tally.merged(total_for(updates, @attempt)) }
@@ -474,7 +475,7 @@ spec fn Tracker.is_saved_as(self, saved: Save, now: MonotonicTime) -> Bool {
     and saved.restart == @restart
     and saved.windows == @windows
     and saved.orders.size == @open_orders()
-    and @lists_slots(saved.orders, @slots.entries.size, now)
+    and @lists_slots(saved.orders, @slot_count(), now)
 }
 
 // These are just the orders in the slots before `end`.
