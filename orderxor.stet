@@ -12,6 +12,7 @@ must only panic explicitly
 must terminate
 
 import ./core/directory
+import ./core/refusals
 import ./core/task
 import ./core/tracker
 import ./core/window
@@ -30,8 +31,8 @@ pub type Sequence = window.Sequence
 pub type TrackerId = task.TrackerId
 pub type WorkerId = worker.WorkerId
 
-pub type BatchRefusal = tracker.BatchRefusal
-pub type CapacityRefusal = tracker.CapacityRefusal
+pub type BatchRefusal = refusals.BatchRefusal
+pub type CapacityRefusal = refusals.CapacityRefusal
 pub type ForeignTask = worker.ForeignTask
-pub type RestoreRefusal = tracker.RestoreRefusal
-pub type StartRefusal = tracker.StartRefusal
+pub type RestoreRefusal = refusals.RestoreRefusal
+pub type StartRefusal = refusals.StartRefusal

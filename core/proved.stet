@@ -8,9 +8,10 @@ import ./directory { Capacity }
 import ./entry
 import ./ids
 import ./owed as flow { Sent, is_awaited, owed }
+import ./refusals { BatchRefusal, CapacityRefusal, RestoreRefusal, StartRefusal }
 import ./tally { Tally }
 import ./task { Attempt, OrderId, RunNumber, Serial, Task, TrackerId, Update, total_for }
-import ./tracker { BatchRefusal, CapacityRefusal, RestoreRefusal, StartRefusal, Tracker }
+import ./tracker { Tracker }
 import ./window { Sequence }
 import ./worker { Worker, WorkerId }
 
