@@ -7,7 +7,7 @@ import ./deadlines { Deadlines, no_deadline }
 import ./directory { Capacity, Directory, SlotCount }
 import ./entry { Entry }
 import ./lists
-import ./save { Save }
+import ./save { Save, SavedOrder }
 import ./task { OrderId }
 
 // With a million orders, most of the time goes to cache misses. So a loop asks for memory this many
@@ -26,6 +26,30 @@ pub fn Slots.new(capacity: Capacity, salt: u64) -> Slots {
     entries: List.filled(capacity, entry.vacant),
     deadlines: Deadlines.new(capacity),
   }
+}
+
+// Lists the orders from the lowest slot to the highest, each with the time that it has left now.
+pub fn Slots.saved_orders(self, now: MonotonicTime) -> List<SavedOrder> {
+  proved require @are_in_step()
+  proved require every held in @entries { held == entry.vacant or held.serial > 0 }
+  claim @are_listed_in(result, @slot_count(), now) and result.size == @directory.open_orders
+  claim every at, saved in result {
+    every earlier in result[..at] { earlier.slot < saved.slot }
+  }
+
+  var orders = List<SavedOrder>()
+  orders.reserve(@directory.open_orders)
+  for slot, held in @entries {
+    invariant @are_listed_in(orders, slot, now)
+    invariant orders.size == @directory.used_before(slot)
+
+    if held != entry.vacant {
+      order = @directory.order_at(u32(slot))
+      orders.push(SavedOrder.new(order, u32(slot), held, @deadlines.slots[slot], now))
+    }
+  }
+
+  orders
 }
 
 // Puts each saved order back in its slot, with the time that it had left counted from now.
@@ -175,6 +199,20 @@ pub spec fn Slots.hold_the_same_as(self, before: Slots) -> Bool {
       } else {
         @is_vacant(slot)
       }
+    }
+}
+
+// These are just the orders in the slots before `end`.
+pub spec fn Slots.are_listed_in(self, orders: [SavedOrder], end: Int, now: MonotonicTime) -> Bool {
+  (every saved in orders {
+    saved.slot < end
+      and @directory.order_in(saved.slot) == saved.order
+      and @entries.get(saved.slot) == saved.entry()
+      and @deadlines.slots.get(saved.slot) is some(deadline)
+      and saved.time_left == if deadline == no_deadline { none } else { some(deadline - now) }
+  })
+    and every slot in 0..end {
+      @is_vacant(slot) or any saved in orders { saved.slot == slot }
     }
 }
 

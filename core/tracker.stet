@@ -1,11 +1,12 @@
 // Follows the open orders, and says when each one ends.
 
-import ./deadlines { no_deadline }
+part tracker/saving
+
 import ./directory { Capacity }
 import ./entry { Entry, settles }
 import ./refusals { BatchRefusal, CapacityRefusal, RestoreRefusal, StartRefusal }
 import ./restarts { Restart, numbers_before, numbers_through }
-import ./save { Save, SavedOrder }
+import ./save { Save }
 import ./slots { Slots, lookahead }
 import ./tally { Tally }
 import ./task { Attempt, OrderId, Serial, Task, TrackerId, Update, total_for }
@@ -83,75 +84,6 @@ pub fn Tracker.new(capacity: Capacity, id: TrackerId) -> Tracker {
 
   slots = Slots.new(capacity, id)
   Tracker { id, restart: 0, slots, next_serial: 1, windows: Map(), next_worker: 0 }
-}
-
-// Returns the tracker as bytes, for `restore`. Storing them is up to the caller.
-pub fn Tracker.save(self, now: MonotonicTime) -> List<u8> {
-  claim Save.from_bytes(result) is some(saved) and @is_saved_as(saved, now)
-
-  @snapshot(now).to_bytes()
-}
-
-// Makes a tracker that carries on from a save, and allocates all of its room. Each order has the
-// time left that it had at the save, counted from now.
-//
-// Stop the old tracker first. The restart number is from 1 to 1,000,000, and has to be higher at
-// every restore, even of the same save or an older one. Otherwise an attempt that was lost in the
-// crash can be taken for a new one, and complete the wrong order.
-pub fn Tracker.restore(input: [u8], now: MonotonicTime, restart_number: Int) -> Tracker
-    fails RestoreRefusal {
-  claim (fails :not_a_save) == (Save.from_bytes(input) is none)
-  claim if Save.from_bytes(input) is some(saved) {
-    succeeds == (saved.restart < restart_number <= 1_000_000)
-  }
-
-  claim if succeeds {
-    result.restart == restart_number
-      and Save.from_bytes(input) is some(saved)
-      and result.id == saved.id
-      and result.slots.hold(saved, now)
-      and result.windows == saved.windows
-  }
-
-  // Its new attempts and workers are numbered above all that a lower restart could have reached.
-  claim if succeeds {
-    every lower in 0..restart_number {
-      numbers_through(lower) < result.next_serial and numbers_through(lower) <= result.next_worker
-    }
-  }
-
-  claim never panics
-
-  saved = Save.from_bytes(input) else fail :not_a_save
-  restart = Restart.of(restart_number) else fail :bad_restart_number
-  if restart <= saved.restart { fail :bad_restart_number }
-
-  Tracker {
-    id: saved.id,
-    restart,
-    slots: Slots.restore(saved, now),
-    next_serial: u64(numbers_before(restart)) + 1,
-    windows: saved.windows,
-    next_worker: numbers_before(restart),
-  }
-}
-
-fn Tracker.snapshot(self, now: MonotonicTime) -> Save {
-  claim result.is_valid() and @is_saved_as(result, now)
-
-  var orders = List<SavedOrder>()
-  orders.reserve(@open_orders())
-  for slot, held in @slots.entries {
-    invariant @lists_slots(orders, slot, now)
-    invariant orders.size == @slots.directory.used_before(slot)
-
-    if held != entry.vacant {
-      order = @slots.directory.order_at(u32(slot))
-      orders.push(SavedOrder.new(order, u32(slot), held, @slots.deadlines.slots[slot], now))
-    }
-  }
-
-  Save { id: @id, capacity: @capacity(), restart: @restart, orders, windows: copy @windows }
 }
 
 // How many orders may be open at once.
@@ -424,59 +356,6 @@ internal spec fn Tracker.slot_count(self) -> Int { @slots.slot_count() }
 
 internal spec fn OpenAttempt.after(self, updates: [Update]) -> OpenAttempt {
   OpenAttempt { ..self, tally: @tally.merged(total_for(updates, @attempt)) }
-}
-
-spec fn Tracker.is_saved_as(self, saved: Save, now: MonotonicTime) -> Bool {
-  saved.id == @id
-    and saved.capacity == @capacity()
-    and saved.restart == @restart
-    and saved.windows == @windows
-    and saved.orders.size == @open_orders()
-    and @lists_slots(saved.orders, @slot_count(), now)
-}
-
-// These are just the orders in the slots before `end`.
-spec fn Tracker.lists_slots(self, orders: [SavedOrder], end: Int, now: MonotonicTime) -> Bool {
-  (every saved in orders {
-    saved.slot < end
-      and @slots.directory.order_in(saved.slot) == saved.order
-      and @slots.entries.get(saved.slot) == saved.entry()
-      and @slots.deadlines.slots.get(saved.slot) is some(deadline)
-      and saved.time_left == if deadline == no_deadline { none } else { some(deadline - now) }
-  })
-    and every slot in 0..end {
-      @slots.is_vacant(slot) or any saved in orders { saved.slot == slot }
-    }
-}
-
-// It has the other tracker's orders, progress, workers and batches. Each order has the time left at
-// `now` that it had at `then`.
-internal spec fn Tracker.carries_on_from(
-  self,
-  before: Tracker,
-  then: MonotonicTime,
-  now: MonotonicTime,
-) -> Bool {
-  @id == before.id
-    and @capacity() == before.capacity()
-    and @open_orders() == before.open_orders()
-    and @windows == before.windows
-    and every order: OrderId {
-      if before.attempt_at(order) is some(open) {
-        @attempt_at(order) == OpenAttempt { ..open, deadline: shifted(open.deadline, then, now) }
-      } else {
-        @attempt_at(order) is none
-      }
-    }
-}
-
-spec fn shifted(deadline: MonotonicTime, then: MonotonicTime, now: MonotonicTime) -> MonotonicTime {
-  if deadline == MonotonicTime.distant_future() { deadline } else { deadline + (now - then) }
-}
-
-// None of the other tracker's serial numbers or worker ids is one that this one has yet to issue.
-internal spec fn Tracker.is_ahead_of(self, other: Tracker) -> Bool {
-  @next_serial >= other.next_serial and @next_worker >= other.next_worker
 }
 
 internal spec fn Tracker.has_open(self, serial: Serial) -> Bool {
