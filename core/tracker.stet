@@ -1,6 +1,9 @@
 // Follows the open orders, and says when each one ends.
+//
+// This file has the calls for orders, then for workers, and then for the capacity. Saving and
+// restoring are in tracker/saving.stet, and the other parts define the terms that the claims use.
 
-part tracker/saving
+part tracker/order_specs, tracker/saving, tracker/worker_specs
 
 import ./directory { Capacity }
 import ./entry { Entry, settles }
@@ -69,9 +72,6 @@ pub unique type Tracker {
     identical(@windows, old @windows)
   }
 
-// A worker, and its oldest batch that's neither applied nor skipped.
-pub data KnownWorker { id: WorkerId, oldest_missing: Sequence }
-
 // Makes a tracker with room for this many open orders, and allocates all of that room.
 //
 // Choose the id at random. It keeps out tasks and batches that are left over from an earlier
@@ -84,37 +84,6 @@ pub fn Tracker.new(capacity: Capacity, id: TrackerId) -> Tracker {
 
   slots = Slots.new(capacity, id)
   Tracker { id, restart: 0, slots, next_serial: 1, windows: Map(), next_worker: 0 }
-}
-
-// How many orders may be open at once.
-pub fn Tracker.capacity(self) -> Capacity { @slots.directory.capacity }
-
-// Raises or lowers the capacity, which counts from the next start. A change takes time in
-// proportion to the memory that the tracker holds, before or after it. While an open order holds
-// some up, that can be far more than either capacity needs.
-//
-// A lower capacity gives the spare memory back, though an open order may hold some of it up. That's
-// given back by the first `apply` or `expire` to finish once the orders that are open now have
-// ended, if not sooner. While a later lowering waits for its own orders, the tracker may keep up to
-// a quarter more room than this capacity.
-pub fn Tracker.set_capacity(edit self, capacity: Capacity) fails CapacityRefusal {
-  claim fails == (capacity < old @open_orders())
-  claim if fails { identical(self, old self) } else { @capacity() == capacity }
-  claim @open_orders() == old @open_orders()
-  claim every order: OrderId { @attempt_at(order) == (old self).attempt_at(order) }
-  claim if succeeds { @slots.is_trimmed() }
-  claim if succeeds and @open_orders() == 0 { @slot_count() == capacity }
-
-  if capacity < @open_orders() { fail :below_open_orders }
-  @slots.set_capacity(capacity, @id)
-}
-
-pub fn Tracker.open_orders(self) -> Size { @slots.directory.open_orders }
-
-pub fn Tracker.is_open(self, order: OrderId) -> Bool {
-  claim result == (@attempt_at(order) is not none)
-
-  @slots.directory.find(order) is not none
 }
 
 // Opens a new attempt at an order, and returns its first task. The deadline is the last moment at
@@ -154,87 +123,6 @@ pub fn Tracker.start(edit self, order: OrderId, deadline: MonotonicTime) -> Task
   @slots.deadlines.set(slot, deadline)
   @next_serial += 1
   first
-}
-
-// Ends the attempts whose deadlines are earlier than now, and returns their orders, in no
-// particular order. To retry one, start it again.
-pub fn Tracker.expire(edit self, now: MonotonicTime) -> List<OrderId> {
-  claim @has_ended(old self, result)
-  claim every order: OrderId {
-    result.has(order) == ((old self).attempt_at(order) is some(open) and open.deadline < now)
-  }
-
-  claim every order: OrderId {
-    result.has(order) or @attempt_at(order) == (old self).attempt_at(order)
-  }
-
-  claim @slots.is_trimmed()
-
-  timed_out = @slots.release_all(@slots.deadlines.take_passed(now))
-  @slots.trim(@id)
-  timed_out
-}
-
-// Ends an order's attempt, whose reports are ignored from then on. Returns false if it wasn't open,
-// as when it has just completed. So to retry an order, start it again only if this returns true.
-pub fn Tracker.abandon(edit self, order: OrderId) -> Bool {
-  claim result == ((old self).attempt_at(order) is not none)
-  claim if result { @has_ended(old self, [order]) } else { identical(self, old self) }
-  claim every other: OrderId {
-    other == order or @attempt_at(other) == (old self).attempt_at(other)
-  }
-
-  claim never allocates
-
-  slot = @slots.directory.find(order) else return false
-  _ = @slots.release(slot)
-  true
-}
-
-// Returns the id for a new Worker. A worker that restarts needs a new one.
-pub fn Tracker.add_worker(edit self) -> WorkerId {
-  claim not (old self).has_issued(result) and @has_issued(result) and @knows(result)
-  claim every sequence: Sequence { not @has_seen(result, sequence) }
-  claim every other: WorkerId {
-    other == result or @window_of(other) == (old self).window_of(other)
-  }
-
-  if @next_worker >= numbers_through(@restart) {
-    panic("a tracker is restarted before it runs out of numbers for workers")
-  }
-
-  worker = WorkerId.new(@id, @next_worker)
-  @windows[worker.number] = Window.new()
-  @next_worker += 1
-  worker
-}
-
-// Forgets a worker, and refuses any of its batches that arrive later. Returns false if the worker
-// was unknown.
-pub fn Tracker.remove_worker(edit self, worker: WorkerId) -> Bool {
-  claim result == (old self).knows(worker) and not @knows(worker)
-  claim every other: WorkerId {
-    other == worker or @window_of(other) == (old self).window_of(other)
-  }
-
-  worker.tracker == @id and @windows.swap_remove(worker.number) is not none
-}
-
-// Lists the workers that the tracker knows, in the order they were added. At a save, it says which
-// batches can be thrown away once the save is stored. After a restore, it says where to resend
-// from.
-pub fn Tracker.workers(self) -> List<KnownWorker> {
-  claim every worker: WorkerId { @knows(worker) == result.any(known => known.id == worker) }
-  claim every known in result { @is_oldest_missing(known.id, known.oldest_missing) }
-  claim every at in 1..result.size { result[at - 1].id.number < result[at].id.number }
-
-  // A removal reorders the map, but a later worker always has a higher number.
-  var listed = @windows.map((number, seen) => {
-    KnownWorker { id: WorkerId.new(@id, number), oldest_missing: seen.oldest_missing }
-  })
-
-  listed.sort_by_int(known => known.id.number)
-  listed
 }
 
 // Counts a batch's reports, and returns the orders that they complete. Reports from attempts that
@@ -315,6 +203,98 @@ pub fn Tracker.apply(edit self, batch: Batch) -> List<OrderId> fails BatchRefusa
   orders
 }
 
+// Ends the attempts whose deadlines are earlier than now, and returns their orders, in no
+// particular order. To retry one, start it again.
+pub fn Tracker.expire(edit self, now: MonotonicTime) -> List<OrderId> {
+  claim @has_ended(old self, result)
+  claim every order: OrderId {
+    result.has(order) == ((old self).attempt_at(order) is some(open) and open.deadline < now)
+  }
+
+  claim every order: OrderId {
+    result.has(order) or @attempt_at(order) == (old self).attempt_at(order)
+  }
+
+  claim @slots.is_trimmed()
+
+  timed_out = @slots.release_all(@slots.deadlines.take_passed(now))
+  @slots.trim(@id)
+  timed_out
+}
+
+// Ends an order's attempt, whose reports are ignored from then on. Returns false if it wasn't open,
+// as when it has just completed. So to retry an order, start it again only if this returns true.
+pub fn Tracker.abandon(edit self, order: OrderId) -> Bool {
+  claim result == ((old self).attempt_at(order) is not none)
+  claim if result { @has_ended(old self, [order]) } else { identical(self, old self) }
+  claim every other: OrderId {
+    other == order or @attempt_at(other) == (old self).attempt_at(other)
+  }
+
+  claim never allocates
+
+  slot = @slots.directory.find(order) else return false
+  _ = @slots.release(slot)
+  true
+}
+
+pub fn Tracker.is_open(self, order: OrderId) -> Bool {
+  claim result == (@attempt_at(order) is not none)
+
+  @slots.directory.find(order) is not none
+}
+
+pub fn Tracker.open_orders(self) -> Size { @slots.directory.open_orders }
+
+// Returns the id for a new Worker. A worker that restarts needs a new one.
+pub fn Tracker.add_worker(edit self) -> WorkerId {
+  claim not (old self).has_issued(result) and @has_issued(result) and @knows(result)
+  claim every sequence: Sequence { not @has_seen(result, sequence) }
+  claim every other: WorkerId {
+    other == result or @window_of(other) == (old self).window_of(other)
+  }
+
+  if @next_worker >= numbers_through(@restart) {
+    panic("a tracker is restarted before it runs out of numbers for workers")
+  }
+
+  worker = WorkerId.new(@id, @next_worker)
+  @windows[worker.number] = Window.new()
+  @next_worker += 1
+  worker
+}
+
+// Forgets a worker, and refuses any of its batches that arrive later. Returns false if the worker
+// was unknown.
+pub fn Tracker.remove_worker(edit self, worker: WorkerId) -> Bool {
+  claim result == (old self).knows(worker) and not @knows(worker)
+  claim every other: WorkerId {
+    other == worker or @window_of(other) == (old self).window_of(other)
+  }
+
+  worker.tracker == @id and @windows.swap_remove(worker.number) is not none
+}
+
+// A worker, and its oldest batch that's neither applied nor skipped.
+pub data KnownWorker { id: WorkerId, oldest_missing: Sequence }
+
+// Lists the workers that the tracker knows, in the order they were added. At a save, it says which
+// batches can be thrown away once the save is stored. After a restore, it says where to resend
+// from.
+pub fn Tracker.workers(self) -> List<KnownWorker> {
+  claim every worker: WorkerId { @knows(worker) == result.any(known => known.id == worker) }
+  claim every known in result { @is_oldest_missing(known.id, known.oldest_missing) }
+  claim every at in 1..result.size { result[at - 1].id.number < result[at].id.number }
+
+  // A removal reorders the map, but a later worker always has a higher number.
+  var listed = @windows.map((number, seen) => {
+    KnownWorker { id: WorkerId.new(@id, number), oldest_missing: seen.oldest_missing }
+  })
+
+  listed.sort_by_int(known => known.id.number)
+  listed
+}
+
 // Gives up on a batch that's lost for good, so that its worker's later ones aren't held up. The
 // attempts that it reported on can't complete now. If it does turn up, it's refused as a repeat.
 pub fn Tracker.skip_batch(edit self, worker: WorkerId, sequence: Sequence) fails BatchRefusal {
@@ -338,97 +318,25 @@ fn Tracker.admit(edit self, worker: WorkerId, sequence: Sequence) fails BatchRef
   }
 }
 
-// All that the tracker knows of an order that's open.
-internal data OpenAttempt { attempt: Attempt, tally: Tally, deadline: MonotonicTime }
+// How many orders may be open at once.
+pub fn Tracker.capacity(self) -> Capacity { @slots.directory.capacity }
 
-internal spec fn Tracker.attempt_at(self, order: OrderId) -> OpenAttempt? {
-  slot = try @slots.directory.slot_of(order)
-  held = @slots.entries[slot]
-  OpenAttempt {
-    attempt: Attempt { serial: held.serial, slot },
-    tally: held.tally,
-    deadline: @slots.deadlines.slots[slot],
-  }
-}
+// Raises or lowers the capacity, which counts from the next start. A change takes time in
+// proportion to the memory that the tracker holds, before or after it. While an open order holds
+// some up, that can be far more than either capacity needs.
+//
+// A lower capacity gives the spare memory back, though an open order may hold some of it up. That's
+// given back by the first `apply` or `expire` to finish once the orders that are open now have
+// ended, if not sooner. While a later lowering waits for its own orders, the tracker may keep up to
+// a quarter more room than this capacity.
+pub fn Tracker.set_capacity(edit self, capacity: Capacity) fails CapacityRefusal {
+  claim fails == (capacity < old @open_orders())
+  claim if fails { identical(self, old self) } else { @capacity() == capacity }
+  claim @open_orders() == old @open_orders()
+  claim every order: OrderId { @attempt_at(order) == (old self).attempt_at(order) }
+  claim if succeeds { @slots.is_trimmed() }
+  claim if succeeds and @open_orders() == 0 { @slot_count() == capacity }
 
-// How many orders the tracker has allocated memory for.
-internal spec fn Tracker.slot_count(self) -> Int { @slots.slot_count() }
-
-internal spec fn OpenAttempt.after(self, updates: [Update]) -> OpenAttempt {
-  OpenAttempt { ..self, tally: @tally.merged(total_for(updates, @attempt)) }
-}
-
-internal spec fn Tracker.has_open(self, serial: Serial) -> Bool {
-  any held in @slots.entries { held.serial == serial }
-}
-
-// No open attempt has this serial number, and no later one will.
-internal spec fn Tracker.has_retired(self, serial: Serial) -> Bool {
-  serial < @next_serial and not @has_open(serial)
-}
-
-// Each of these orders is listed once, was open before, and isn't now.
-spec fn Tracker.has_ended(self, before: Tracker, orders: [OrderId]) -> Bool {
-  orders.all_distinct(order => order)
-    and @open_orders() == before.open_orders() - orders.size
-    and every order in orders {
-      before.attempt_at(order) is not none and @attempt_at(order) is none
-    }
-}
-
-spec fn Tracker.window_of(self, worker: WorkerId) -> Window? {
-  if worker.tracker == @id { @windows.get(worker.number) } else { none }
-}
-
-internal spec fn Tracker.has_issued(self, worker: WorkerId) -> Bool {
-  worker.tracker == @id and worker.number < @next_worker
-}
-
-// Whether a worker has been added, and hasn't been removed.
-internal spec fn Tracker.knows(self, worker: WorkerId) -> Bool { @window_of(worker) is not none }
-
-internal spec fn Tracker.has_seen(self, worker: WorkerId, sequence: Sequence) -> Bool {
-  @window_of(worker) is some(seen) and seen.has(sequence)
-}
-
-// Whether a batch is new, is from a known worker, and is within that worker's window.
-spec fn Tracker.awaits(self, worker: WorkerId, sequence: Sequence) -> Bool {
-  @window_of(worker) is some(seen)
-    and not seen.has(sequence)
-    and sequence - seen.oldest_missing < 64
-}
-
-// Whether this is the right reason to refuse a batch.
-spec fn Tracker.explains(
-  self,
-  refusal: BatchRefusal,
-  worker: WorkerId,
-  sequence: Sequence,
-) -> Bool {
-  match refusal {
-    :unknown_worker => not @knows(worker)
-    :repeated => @has_seen(worker, sequence)
-    :too_early(missing) => @knows(worker)
-      and sequence >= missing + 64
-      and not @has_seen(worker, sequence)
-      and @is_oldest_missing(worker, missing)
-  }
-}
-
-spec fn Tracker.is_oldest_missing(self, worker: WorkerId, missing: Sequence) -> Bool {
-  not @has_seen(worker, missing) and every earlier in 0..missing { @has_seen(worker, earlier) }
-}
-
-// This one batch has been marked as seen, and no other.
-spec fn Tracker.has_admitted(self, before: Tracker, sender: WorkerId, number: Sequence) -> Bool {
-  every worker: WorkerId {
-    @knows(worker) == before.knows(worker) and every sequence: Sequence {
-      @has_seen(worker, sequence)
-        == (before.has_seen(worker, sequence) or worker == sender and sequence == number)
-    }
-  }
-}
-
-spec fn has_update_for(updates: [Update], serial: u64) -> Bool {
-  any update in updates { update.attempt.serial == serial }
+  if capacity < @open_orders() { fail :below_open_orders }
+  @slots.set_capacity(capacity, @id)
 }
