@@ -1,13 +1,17 @@
-// This file is only here for its proofs, and the package's users can't import it.
+// This module is only here for its proofs, and the package's users can't import it.
 //
 // The spec's promises are about many calls. So a Shop holds a real tracker with all of its tasks,
 // workers and batches, and has a method for each thing that can happen to them. A claim on Shop
 // then holds after any number of those, in any order.
+//
+// The two parts prove what needs no Shop: how tasks' ids differ, and what a restore keeps.
+
+part proved/restores, proved/task_ids
 
 import ./directory { Capacity }
 import ./entry
+import ./flow { Sent, is_awaited, owed }
 import ./ids
-import ./owed as flow { Sent, is_awaited, owed }
 import ./refusals { BatchRefusal, CapacityRefusal, RestoreRefusal, StartRefusal }
 import ./tally { Tally }
 import ./task { Attempt, OrderId, RunNumber, Serial, Task, TrackerId, Update, total_for }
@@ -84,85 +88,6 @@ pub proof fn an_open_order_awaits_a_report(shop: Shop, order: OrderId) {
       and not is_awaited(shop.tasks, shop.workers, shop.sent, open.attempt) {
     flow.only_reports_are_owed(shop.tasks, shop.workers, shop.sent, open.attempt)
   }
-}
-
-// No two children that one run spawns share an id, so two that are unreported can't cancel each
-// other. The arguments are the same task, at two points in that run.
-pub fn siblings_differ(edit earlier: Task, edit later: Task) -> Bool {
-  require earlier.seed == later.seed and earlier.children.balance != later.children.balance
-  claim result
-
-  first = earlier.spawn()
-  second = later.spawn()
-  proof ids.child_ids_differ(
-    earlier.seed,
-    u64.wrap(earlier.children.balance),
-    u64.wrap(later.children.balance),
-  )
-  first.id != second.id
-}
-
-// Two readings of a task give their nth child the same id exactly when they have the same number.
-pub fn runs_agree(
-  message: [u8],
-  first_run: RunNumber,
-  second_run: RunNumber,
-  earlier: Size,
-) -> Bool? {
-  claim (result is none) == (Task.from_bytes(message, first_run) is none)
-  claim if result is some(agree) { agree == (first_run == second_run) }
-
-  var first = try Task.from_bytes(message, first_run)
-  var second = try Task.from_bytes(message, second_run)
-  for _ in 0..earlier {
-    invariant first.children.balance == second.children.balance
-
-    // Each run keeps the seed that it was read with.
-    invariant first.seed == ids.run_seed(first.id, first_run)
-      and second.seed == ids.run_seed(first.id, second_run)
-
-    _ = first.spawn()
-    _ = second.spawn()
-  }
-
-  proof ids.runs_differ(first.id, first_run, second_run, u64.wrap(first.children.balance +% 1))
-  first.spawn().id == second.spawn().id
-}
-
-// A tracker's own save is only refused for its restart number, and restoring it loses nothing.
-pub fn restarted(tracker: Tracker, then: MonotonicTime, now: MonotonicTime, number: Int) -> Tracker
-    fails RestoreRefusal {
-  claim if tracker.restart < number <= 1_000_000 { succeeds } else { fails :bad_restart_number }
-  claim if succeeds {
-    result.carries_on_from(tracker, then, now) and result.is_ahead_of(tracker)
-  }
-
-  Tracker.restore(tracker.save(then), now, number)
-}
-
-// `crashed` is any tracker with a lower restart number, whatever it did. Each of its attempts is in
-// the save or is retired for good, and its workers' ids count as issued, so none is issued again.
-pub fn recovered(
-  saved: Tracker,
-  crashed: Tracker,
-  then: MonotonicTime,
-  now: MonotonicTime,
-  number: Int,
-) -> Tracker fails RestoreRefusal {
-  require crashed.id == saved.id and crashed.restart < number
-  claim if succeeds {
-    every serial: Serial {
-      serial >= crashed.next_serial or saved.has_open(serial) or result.has_retired(serial)
-    }
-  }
-
-  claim if succeeds {
-    every worker: WorkerId {
-      if crashed.has_issued(worker) { result.has_issued(worker) }
-    }
-  }
-
-  Tracker.restore(saved.save(then), now, number)
 }
 
 pub fn Shop.new(capacity: Capacity, id: TrackerId) -> Shop {
@@ -333,7 +258,7 @@ pub fn Shop.remove_worker(edit self, position: Int) {
 // The tracker is saved and restored, with nothing between. The tasks, workers and batches carry on.
 pub fn Shop.restart(edit self, then: MonotonicTime, now: MonotonicTime, number: Int)
     fails RestoreRefusal {
-  @tracker = restarted(@tracker, then, now, number)
+  @tracker = restored_with_nothing_lost(@tracker, then, now, number)
 }
 
 spec fn Shop.owes(self, attempt: Attempt) -> Tally { owed(@tasks, @workers, @sent, attempt) }
