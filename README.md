@@ -479,7 +479,7 @@ ids of its unreported tasks happened to cancel. The odds are about 1 in 2^64 for
 ids are as good as random, and their mixing is only tested. They aren't cryptographic, so workers
 have to be trusted.
 
-The whole package also runs beside a plain model that lists every task (tests/model.tests), which
+The whole package also runs beside a plain model that lists every task (test/models/whole_package.tests), which
 checks that each order completes at its last report and no sooner. It has late, repeated, early and
 skipped batches, timeouts, retries, workers that come and go, changes of capacity, and up to 4,200
 open orders.
@@ -496,15 +496,15 @@ in which no ending is undone, through crashes that go back to any save that's ke
 starts and saves partway, and damages their files. test/routine.sh checks that it's the routine
 above, and runs it on a real disk.
 
-tests/redelivery.tests runs an order beside a model of which tasks are done. If each reading has its
+test/models/fresh_run_numbers.tests runs an order beside a model of which tasks are done. If each reading has its
 own number, the order only completes when its first task is done, however often tasks are delivered
 and whatever they spawn. If each task's bytes are read once, it completes at its last report and no
 sooner.
 
-tests/running_again.tests checks that with a fixed number, tasks that run again in the same way
+test/calls/reruns.tests checks that with a fixed number, tasks that run again in the same way
 never complete an order early, and that it does complete if each id is finished once.
 
-tests/memory.tests checks that an order takes six words, that each of a series of lowerings gives
+test/calls/memory.tests checks that an order takes six words, that each of a series of lowerings gives
 its memory back, and that neither the tracker nor a worker grows with an order's tasks. Others cover
 damaged bytes, an earlier version's bytes, a restart and a million orders. They also check that a
 worker's searches stay short however orders are dealt out, that a task can't be read without a run

@@ -3,7 +3,7 @@
 
 import orderxor { Batch, BatchRefusal, KnownWorker, Task, Tracker, Worker }
 import random
-import ./helpers { at, far_off }
+import ../helpers { at, far_off }
 
 data OpenOrder { first_task: Int, deadline: Int, unreported: Set<Int> }
 data Sent { batch: Batch, worker: Int, number: Int, tasks: Set<Int> }

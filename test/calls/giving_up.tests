@@ -1,5 +1,5 @@
 import orderxor { Batch, Tracker, Worker }
-import ./helpers { at, far_off, report, tracker_and_worker }
+import ../helpers { at, far_off, report, tracker_and_worker }
 
 test "an abandoned attempt's reports neither complete nor spoil its retry" {
   var tracker = Tracker.new(1, 7), worker = Worker.new(tracker.add_worker())

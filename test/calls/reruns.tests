@@ -2,7 +2,7 @@
 
 import orderxor { Task, Tracker, Worker }
 import random
-import ./helpers { at, far_off, received, report, tracker_and_worker }
+import ../helpers { at, far_off, received, report, tracker_and_worker }
 
 const task_count = 7
 

@@ -1,5 +1,5 @@
 import orderxor { Batch, Task, Tracker, Worker, WorkerId }
-import ./helpers { at, far_off, received, report }
+import ../helpers { at, far_off, received, report }
 
 test "an order completes with a worker that only gets and sends bytes" (order: u64, id: u64) {
   var tracker = Tracker.new(1, id)

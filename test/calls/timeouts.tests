@@ -1,5 +1,5 @@
 import orderxor { Tracker, Worker }
-import ./helpers { at, far_off, report }
+import ../helpers { at, far_off, report }
 
 test "an order times out once, just after its deadline" {
   var tracker = Tracker.new(2, 7)

@@ -1,5 +1,5 @@
 import orderxor { Batch, KnownWorker, Tracker, Worker }
-import ./helpers { at, far_off, received, report, tracker_and_worker }
+import ../helpers { at, far_off, received, report, tracker_and_worker }
 
 fn known(worker: Worker, oldest_missing: Int) -> KnownWorker {
   KnownWorker { id: worker.id, oldest_missing }

@@ -1,5 +1,5 @@
 import orderxor { Batch, Tracker, Worker }
-import ./helpers { far_off, report }
+import ../helpers { far_off, report }
 
 test "an order with one task completes when that's reported" {
   var tracker = Tracker.new(1, 7), worker = Worker.new(tracker.add_worker())

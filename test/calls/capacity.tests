@@ -1,5 +1,5 @@
 import orderxor { Tracker }
-import ./helpers { at, far_off, report, tracker_and_worker }
+import ../helpers { at, far_off, report, tracker_and_worker }
 
 fn start_all(edit tracker: Tracker, first: u64, last: u64) {
   for order in first..=last { _ = tracker.start(order, far_off) }

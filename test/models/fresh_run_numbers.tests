@@ -3,7 +3,7 @@
 
 import orderxor { Task, Tracker, Worker }
 import random
-import ./helpers { far_off, received, report }
+import ../helpers { far_off, received, report }
 
 // The children include those that were spawned before the task was sent on.
 data Run { task: Int, children: List<Int> = [] }

@@ -2,7 +2,7 @@ import bytes
 import orderxor { Task, Tracker, Worker }
 import random
 import sim
-import ./helpers { at, far_off, report }
+import ../helpers { at, far_off, report }
 
 const word = 8
 

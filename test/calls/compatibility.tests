@@ -3,7 +3,7 @@
 
 import codec
 import orderxor { Batch, Tracker, Worker }
-import ./helpers { at, far_off, received, report }
+import ../helpers { at, far_off, received, report }
 
 fn from_hex(text: Str) -> List<u8> { codec.from_hex(text) else panic("it was hex") }
 

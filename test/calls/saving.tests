@@ -1,5 +1,5 @@
 import orderxor { Tracker, Worker }
-import ./helpers { at, far_off, report }
+import ../helpers { at, far_off, report }
 
 test "a save's size follows the open orders, and not the capacity or the orders that have ended" {
   var tracker = Tracker.new(1_000_000, 7)
