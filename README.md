@@ -501,7 +501,7 @@ own number, the order only completes when its first task is done, however often 
 and whatever they spawn. If each task's bytes are read once, it completes at its last report and no
 sooner.
 
-test/calls/reruns.tests checks that with a fixed number, tasks that run again in the same way
+test/models/fixed_run_number.tests checks that with a fixed number, tasks that run again in the same way
 never complete an order early, and that it does complete if each id is finished once.
 
 test/calls/memory.tests checks that an order takes six words, that each of a series of lowerings gives

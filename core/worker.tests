@@ -78,7 +78,7 @@ test "a worker that gets every 2,584th of a million orders finds their updates q
 }
 
 // Orders are often dealt out to workers in turn, so a worker's serial numbers are evenly spaced.
-test "finding an update takes under two probes on average, however orders are dealt out" {
+test "finding an update takes under two probes on average, for evenly spaced attempts" {
   count = each(64, 250)
   spacings = List.filled_by(3000, n => n + 1) + List.filled_by(48, n => 1 << n)
   expect spacings.count(spacing => extra_probes(1, spacing, count) >= count) == 0

@@ -68,7 +68,7 @@ test "a batch that's too early counts when it's offered again" {
   expect tracker.apply(batches[64]) == [64]
 }
 
-test "nothing from before a restart reaches the new tracker" {
+test "a new tracker with no save gets none of an earlier one's batches or tasks" {
   var before = Tracker.new(2, 7), old_worker = Worker.new(before.add_worker())
   old_batch = report(edit old_worker, before.start(100, far_off))
   old_task = before.start(200, far_off)

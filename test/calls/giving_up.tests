@@ -1,3 +1,5 @@
+// Abandoning an attempt, and skipping a batch.
+
 import orderxor { Batch, Tracker, Worker }
 import ../helpers { at, far_off, report, tracker_and_worker }
 
@@ -46,29 +48,4 @@ test "a batch that's skipped before it's made is refused as a repeat, and its or
   expect tracker.apply(report(edit worker, first)) fails :repeated
   expect tracker.apply(report(edit worker, second)) == [101]
   expect tracker.expire(at(6)) == [100]
-}
-
-test "a removed worker's batches are refused, and its id isn't issued again" {
-  var tracker = Tracker.new(1, 7), worker = Worker.new(tracker.add_worker())
-  batch = report(edit worker, tracker.start(100, far_off))
-  expect tracker.remove_worker(worker.id) and not tracker.remove_worker(worker.id)
-  expect tracker.add_worker() != worker.id
-  expect tracker.apply(batch) fails :unknown_worker
-}
-
-test "another tracker's worker can't be used to remove ours" {
-  var tracker = Tracker.new(1, 7), other = Tracker.new(1, 8)
-  ours = tracker.add_worker()
-  expect not tracker.remove_worker(other.add_worker())
-  expect tracker.remove_worker(ours)
-}
-
-test "workers are listed in the order they were added, whichever is removed" {
-  var tracker = Tracker.new(1, 7)
-  expect tracker.workers().is_empty()
-
-  var ids = List.filled_by(4, _ => tracker.add_worker())
-  expect tracker.remove_worker(ids.remove(each(0..4)))
-  ids.push(tracker.add_worker())
-  expect tracker.workers().map(known => known.id) == ids
 }

@@ -4,74 +4,6 @@ import orderxor { Task, Tracker, Worker }
 import random
 import ../helpers { at, far_off, received, report, tracker_and_worker }
 
-const task_count = 7
-
-// The first task is number 0, and they make a binary tree.
-fn children_of(number: Int) -> List<Int> {
-  [2 * number + 1, 2 * number + 2].filter(child => child < task_count)
-}
-
-data Message { number: Int, task: List<u8> }
-type Ending = finishes | crashes_after_one_child | crashes_after_its_children
-
-type Order {
-  tracker: Tracker,
-  worker: Worker,
-  queue: Map<u64, Message> = Map(),  // By task id, so it drops a task that it has had before.
-  reports: List<Int>,                // How often each task has been reported.
-}
-
-fn Order.new(tracker_id: u64) -> Order {
-  var tracker = Tracker.new(1, tracker_id)
-  worker = Worker.new(tracker.add_worker())
-  first = tracker.start(100, far_off)
-  var order = Order { tracker, worker, reports: List.filled(task_count, 0) }
-  order.send(0, first)
-  order
-}
-
-fn Order.send(edit self, number: Int, take task: Task) {
-  id = task.id
-  if not @queue.has(id) { @queue[id] = Message { number, task: task.into_bytes() } }
-}
-
-fn Order.run(edit self, message: Message, ending: Ending) {
-  var task = received(message.task, 7)
-  for child in children_of(message.number) {
-    @send(child, task.spawn())
-    if ending is :crashes_after_one_child { return }
-  }
-
-  if ending is not :finishes { return }
-  _ = @tracker.apply(report(edit @worker, task))
-  @reports[message.number] += 1
-}
-
-test "tasks that run again in the same way never complete an order early" (
-  tracker_id: u64,
-  runs: List<(u8, Ending)>,
-) {
-  var order = Order.new(tracker_id)
-  for (pick, ending) in runs {
-    order.run(order.queue.values()[Int(pick) % order.queue.size], ending)
-    expect order.tracker.is_open(100) or not order.reports.has(0)
-  }
-}
-
-test "an order survives crashes if each task id is finished once" (
-  tracker_id: u64,
-  runs: List<(u8, Ending)>,
-) {
-  var order = Order.new(tracker_id)
-  for (pick, ending) in runs + List.filled(task_count, (u8(0), Ending.finishes)) {
-    waiting = order.queue.values().filter(message => order.reports[message.number] == 0)
-    expect order.tracker.is_open(100) == not waiting.is_empty()
-    if not waiting.is_empty() { order.run(waiting[Int(pick) % waiting.size], ending) }
-  }
-
-  expect order.queue.size == task_count and not order.tracker.is_open(100)
-}
-
 test "a crashed run's charge doesn't stand in for the next run's ship" {
   var tracker = Tracker.new(1, 7), worker = Worker.new(tracker.add_worker())
   message = tracker.start(100, at(30)).into_bytes()
@@ -160,23 +92,23 @@ test "runs keep their task's order and id, and give their children different ids
   expect ids.size == 4000
 }
 
-test "a task that's sent on twice completes at the last report, in each of the 24 arrival orders" {
-  for arrangement in 0..24 {
-    var tracker = Tracker.new(1, 7), worker = Worker.new(tracker.add_worker())
-    var parent = tracker.start(100, at(30)), waiting = List<Task>()
-    for run in [u64(5), 6, 5] {
-      parent = received(parent.into_bytes(), run)
-      waiting.push(parent.spawn())
-    }
-
-    expect Set.of(waiting.map(child => child.id)).size == 3
-    waiting.push(parent)
-    var digits = arrangement
-    for left in reverse 1..=4 {
-      task = waiting.remove(digits % left)
-      digits /= left
-      expect tracker.apply(report(edit worker, task)).size == Int(left == 1)
-      expect tracker.is_open(100) == (left > 1)
-    }
+test "a task that's run twice doesn't stand in for one that hasn't run" {
+  var tracker = Tracker.new(1, 7), worker = Worker.new(tracker.add_worker())
+  var parent = tracker.start(100, at(30))
+  twice = parent.spawn().into_bytes()
+  last = parent.spawn()
+  for task in take [parent, received(twice, 1), received(twice, 2), last] {
+    expect tracker.apply(report(edit worker, task)).is_empty()
+    expect tracker.is_open(100)
   }
+
+  expect tracker.expire(at(31)) == [100]
+}
+
+test "three reports of one task cancel its id, but the counts keep the order open" {
+  var tracker = Tracker.new(1, 7), worker = Worker.new(tracker.add_worker())
+  message = tracker.start(100, far_off).into_bytes()
+  worker.finish(received(message, 1))
+  worker.finish(received(message, 2))
+  expect tracker.apply(report(edit worker, received(message, 3))).is_empty()
 }

@@ -1,3 +1,5 @@
+// What a restored tracker keeps, and what it has lost.
+
 import orderxor { Batch, KnownWorker, Tracker, Worker }
 import ../helpers { at, far_off, received, report, tracker_and_worker }
 

@@ -1,3 +1,5 @@
+// A save's size, and which bytes and restart numbers a restore refuses.
+
 import orderxor { Tracker, Worker }
 import ../helpers { at, far_off, report }
 

@@ -1,3 +1,5 @@
+// Tasks, batches and worker ids that travel as bytes, and are read once. See also reruns.tests.
+
 import orderxor { Batch, Task, Tracker, Worker, WorkerId }
 import ../helpers { at, far_off, received, report }
 
@@ -18,6 +20,27 @@ test "an order completes with a worker that only gets and sends bytes" (order: u
     batch = Batch.from_bytes(report(edit worker, task).to_bytes()) else panic("it was a batch")
     expect tracker.apply(batch).size == Int(position == 2)
     expect tracker.apply(batch) fails :repeated
+  }
+}
+
+test "a task that's sent on twice completes at the last report, in each of the 24 arrival orders" {
+  for arrangement in 0..24 {
+    var tracker = Tracker.new(1, 7), worker = Worker.new(tracker.add_worker())
+    var parent = tracker.start(100, at(30)), waiting = List<Task>()
+    for run in [u64(5), 6, 5] {
+      parent = received(parent.into_bytes(), run)
+      waiting.push(parent.spawn())
+    }
+
+    expect Set.of(waiting.map(child => child.id)).size == 3
+    waiting.push(parent)
+    var digits = arrangement
+    for left in reverse 1..=4 {
+      task = waiting.remove(digits % left)
+      digits /= left
+      expect tracker.apply(report(edit worker, task)).size == Int(left == 1)
+      expect tracker.is_open(100) == (left > 1)
+    }
   }
 }
 
@@ -48,25 +71,4 @@ test "no change to one byte of a batch panics, or ends an order that it didn't r
       expect completed.all(order => order == 100) and tracker.is_open(200)
     }
   }
-}
-
-test "a task that's run twice doesn't stand in for one that hasn't run" {
-  var tracker = Tracker.new(1, 7), worker = Worker.new(tracker.add_worker())
-  var parent = tracker.start(100, at(30))
-  twice = parent.spawn().into_bytes()
-  last = parent.spawn()
-  for task in take [parent, received(twice, 1), received(twice, 2), last] {
-    expect tracker.apply(report(edit worker, task)).is_empty()
-    expect tracker.is_open(100)
-  }
-
-  expect tracker.expire(at(31)) == [100]
-}
-
-test "three reports of one task cancel its id, but the counts keep the order open" {
-  var tracker = Tracker.new(1, 7), worker = Worker.new(tracker.add_worker())
-  message = tracker.start(100, far_off).into_bytes()
-  worker.finish(received(message, 1))
-  worker.finish(received(message, 2))
-  expect tracker.apply(report(edit worker, received(message, 3))).is_empty()
 }

@@ -10,7 +10,8 @@ data Run { task: Int, children: List<Int> = [] }
 data Message { bytes: List<u8>, run: Run }
 type Running { task: Task, run: Run }
 
-type Order {
+// An order whose tasks spawn whenever a step says so.
+type GrowingTree {
   tracker: Tracker,
   worker: Worker,
   running: List<Running>,
@@ -24,15 +25,15 @@ type Order {
 // that's never picked again.
 type Step = spawn(u8) | send(u8) | deliver(u8) | report(u8)
 
-fn Order.new(tracker_id: u64) -> Order {
+fn GrowingTree.new(tracker_id: u64) -> GrowingTree {
   var tracker = Tracker.new(1, tracker_id)
   worker = Worker.new(tracker.add_worker())
   first = Running { task: tracker.start(100, far_off), run: Run { task: 0 } }
-  Order { tracker, worker, running: [first] }
+  GrowingTree { tracker, worker, running: [first] }
 }
 
 // Returns the position of the message that was delivered, if one was. It stays on the queue.
-fn Order.step(edit self, step: Step, run_number: u64) -> Int? {
+fn GrowingTree.step(edit self, step: Step, run_number: u64) -> Int? {
   match step {
     :spawn(pick) => @spawn(try position_in(@running.size, pick))
     :send(pick) => @send(try position_in(@running.size, pick))
@@ -52,31 +53,31 @@ fn position_in(size: Int, pick: u8) -> Int? {
   if size > 0 { Int(pick) % size } else { none }
 }
 
-fn Order.spawn(edit self, parent: Int) {
+fn GrowingTree.spawn(edit self, parent: Int) {
   task = @running[parent].task.spawn()
   @running[parent].run.children.push(@task_count)
   @running.push(Running { task, run: Run { task: @task_count } })
   @task_count += 1
 }
 
-fn Order.send(edit self, position: Int) {
+fn GrowingTree.send(edit self, position: Int) {
   Running { task, run } = @running.remove(position)
   @queue.push(Message { bytes: task.into_bytes(), run })
 }
 
-fn Order.report(edit self, position: Int) {
+fn GrowingTree.report(edit self, position: Int) {
   Running { task, run } = @running.remove(position)
   @reported.push(run)
   @completions += @tracker.apply(report(edit @worker, task)).size
 }
 
-fn Order.is_done(self, task: Int) -> Bool {
+fn GrowingTree.is_done(self, task: Int) -> Bool {
   @reported.any(run => run.task == task and run.children.all(child => @is_done(child)))
 }
 
 // Each step has its own run number, since an odd stride only comes round after 2^64 of them.
-fn run_with_repeats(tracker_id: u64, first_number: u64, stride: u64, steps: [Step]) -> Order {
-  var order = Order.new(tracker_id)
+fn run_with_repeats(tracker_id: u64, first_number: u64, stride: u64, steps: [Step]) -> GrowingTree {
+  var order = GrowingTree.new(tracker_id)
   for at, step in steps {
     _ = order.step(step, first_number +% u64(at) *% (stride | 1))
     expect order.completions == Int(not order.tracker.is_open(100))
@@ -121,7 +122,7 @@ test "of a thousand orders whose tasks run again, none completes before it's don
   expect completed > 0
 }
 
-fn Order.step_without_repeats(edit self, step: Step, run_number: u64) {
+fn GrowingTree.step_without_repeats(edit self, step: Step, run_number: u64) {
   if @step(step, run_number) is some(delivered) { _ = @queue.remove(delivered) }
   is_all_reported = @reported.size == @task_count
   expect @completions == Int(is_all_reported) and @tracker.is_open(100) == not is_all_reported
@@ -131,7 +132,7 @@ test "an order whose messages are each read once completes at its last report" (
   tracker_id: u64,
   steps: List<(Step, u64)>,
 ) {
-  var order = Order.new(tracker_id)
+  var order = GrowingTree.new(tracker_id)
   for (step, run_number) in steps { order.step_without_repeats(step, run_number) }
   while not order.queue.is_empty() { order.step_without_repeats(:deliver(0), 0) }
   while not order.running.is_empty() { order.step_without_repeats(:report(0), 0) }
@@ -140,7 +141,7 @@ test "an order whose messages are each read once completes at its last report" (
 
 // A caller may well use a constant, a counter or the task's own id as its number.
 test "a large order completes at its last report, however its run numbers are related" (seed: u64) {
-  var rng = random.new(seed), order = Order.new(seed)
+  var rng = random.new(seed), order = GrowingTree.new(seed)
   for _ in 0..40 { order.spawn(0) }
   for _ in 0..300 {
     order.step_without_repeats(:spawn(u8(rng.below(256))), 0)
