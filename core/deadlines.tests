@@ -1,4 +1,4 @@
-fn at(seconds: Int) -> MonotonicTime { MonotonicTime.distant_past() + 1s * seconds }
+import /test/helpers { at }
 
 // Both sides of a block's edge and of a group's, and the last slot of a short block.
 const slot_count = 8200

@@ -1,8 +1,7 @@
 import sim
 import tasks
 import ./restarts
-
-const far_off = MonotonicTime.distant_future()
+import /test/helpers { far_off }
 
 // Starts some attempts and adds some workers, on a tracker that has one number left for each.
 // Returns the last serial number and the last worker's number.

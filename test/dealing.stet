@@ -2,6 +2,7 @@
 // how long each way took, and fails if one took a second.
 
 import orderxor { OrderId, Tracker, Worker }
+import ./helpers { check_time, far_off }
 
 const order_count = 500_000
 
@@ -17,17 +18,15 @@ fn deal(how: Str, choose: fn(OrderId) -> u64) {
   var tracker = Tracker.new(order_count, u64(Random.below(Int.max_value())))
   var workers = List.filled_by(16, _ => Worker.new(tracker.add_worker())), completed = 0
   for order in 1..=u64(order_count) {
-    workers[Int(choose(order))].finish(tracker.start(order, MonotonicTime.distant_future()))
+    workers[Int(choose(order))].finish(tracker.start(order, far_off))
   }
 
   for edit worker in workers {
     completed += tracker.apply(worker.flush() else panic("each worker had orders")).size
   }
 
-  taken = Clock.monotonic() - since
-  Console.print("dealing {how} took {taken.ms()} ms")
+  check_time("dealing {how}", since)
   if completed != order_count { panic("an order didn't complete") }
-  if taken >= 1s { panic("dealing took a second or more") }
 }
 
 fn main() {

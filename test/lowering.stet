@@ -1,33 +1,30 @@
 // Winds large trackers down, and checks the memory that they give back and the time that it takes.
 
-import bytes
 import orderxor { Tracker, Worker }
+import ./helpers { at, size_of }
 
 const million = 1_000_000
-const zero = MonotonicTime.distant_past()
 
 fn check_size(tracker: Tracker, limit: Int) {
-  size = bytes.memory_size(tracker) else panic("a tracker holds only numbers")
+  size = size_of(tracker)
   Console.print("the tracker takes {size.with_commas()} bytes")
   if size >= limit { panic("the spare memory wasn't given back") }
 }
 
 fn lower_twice(restores: Bool) {
   var tracker = Tracker.new(5 * million, 2027), worker = Worker.new(tracker.add_worker())
-  for order in 1..5 * million { _ = tracker.start(u64(order), zero + 1s) }
-  _ = tracker.start(5_000_000, zero + 10s)
-  _ = tracker.expire(zero + 2s)
+  for order in 1..5 * million { _ = tracker.start(u64(order), at(1)) }
+  _ = tracker.start(5_000_000, at(10))
+  _ = tracker.expire(at(2))
   tracker.set_capacity(million)
 
-  for order in 1..2000 { _ = tracker.start(u64(order), zero + 3s) }
-  last = tracker.start(2000, zero + 1h)
-  _ = tracker.expire(zero + 4s)
+  for order in 1..2000 { _ = tracker.start(u64(order), at(3)) }
+  last = tracker.start(2000, at(0) + 1h)
+  _ = tracker.expire(at(4))
   tracker.set_capacity(1000)
-  if restores {
-    tracker = Tracker.restore(tracker.save(zero + 4s), zero + 4s, 1)
-  }
+  if restores { tracker = Tracker.restore(tracker.save(at(4)), at(4), 1) }
 
-  if tracker.expire(zero + 11s) != [5_000_000] { panic("the wrong orders timed out") }
+  if tracker.expire(at(11)) != [5_000_000] { panic("the wrong orders timed out") }
   check_size(tracker, 61 * million)
 
   worker.finish(last)
@@ -40,7 +37,7 @@ fn lower_twice(restores: Bool) {
 fn end_from_the_top() {
   var tracker = Tracker.new(million, 2027)
   for order in 0..million {
-    _ = tracker.start(u64(order), zero + 1ms * (million - order))
+    _ = tracker.start(u64(order), at(0) + 1ms * (million - order))
   }
 
   for order in 0..million / 2 { _ = tracker.abandon(u64(order)) }
@@ -48,7 +45,7 @@ fn end_from_the_top() {
 
   since = Clock.monotonic()
   for order in reverse million / 2..million {
-    timed_out = tracker.expire(zero + 1ms * (million - order) + 1us)
+    timed_out = tracker.expire(at(0) + 1ms * (million - order) + 1us)
     if timed_out != [u64(order)] { panic("the wrong orders timed out") }
     if Clock.monotonic() - since >= 2s { panic("the expiries took 2 seconds or more") }
   }

@@ -1,17 +1,10 @@
 // Takes a tracker from a million orders to two million and back, with a million open at each
 // change. It prints how long each change took, and fails if one took a second.
 
-import bytes
 import orderxor { Task, Tracker, Worker }
+import ./helpers { check_time, far_off, size_of }
 
 const million = 1_000_000
-const far_off = MonotonicTime.distant_future()
-
-fn check_time(what: Str, since: MonotonicTime) {
-  taken = Clock.monotonic() - since
-  Console.print("{what} took {taken.ms()} ms")
-  if taken >= 1s { panic("a million orders took a second or more") }
-}
 
 fn set_capacity(edit tracker: Tracker, capacity: Int) {
   since = Clock.monotonic()
@@ -32,10 +25,6 @@ fn complete(edit tracker: Tracker, edit worker: Worker, take tasks: List<Task>) 
   for task in take tasks { worker.finish(task) }
   batch = worker.flush() else panic("a task was finished")
   if tracker.apply(batch).sorted() != expected { panic("a batch completed the wrong orders") }
-}
-
-fn size_of(tracker: Tracker) -> Int {
-  bytes.memory_size(tracker) else panic("a tracker holds only numbers")
 }
 
 fn main() {

@@ -3,15 +3,10 @@
 
 import orderxor { Task, Tracker, Worker }
 import random
+import ./helpers { check_time }
 
 const order_count = 1_000_000
 const batch_size = 1000
-
-fn check_time(what: Str, since: MonotonicTime) {
-  taken = Clock.monotonic() - since
-  Console.print("{what} took {taken.ms()} ms")
-  if taken >= 1s { panic("a million orders took a second or more") }
-}
 
 // Reports the tasks in batches. Each batch has to complete its own orders if these are the last
 // tasks, and otherwise nothing.

@@ -2,13 +2,9 @@ import bytes
 import orderxor { Task, Tracker, Worker }
 import random
 import sim
-import ../helpers { at, far_off, report }
+import ../helpers { at, far_off, report, size_of }
 
 const word = 8
-
-fn size_of(tracker: Tracker) -> Int {
-  bytes.memory_size(tracker) else panic("a tracker holds only numbers")
-}
 
 // An order also has up to 2 bits of the bounds on the deadlines, which it shares with its
 // neighbors. The last 16 words are for a tiny tracker, since even a short list gets room for four
