@@ -1,7 +1,7 @@
 // Winds large trackers down, and checks the memory that they give back and the time that it takes.
 
-import orderxor { Tracker, Worker }
-import ./helpers { at, size_of }
+import orderxor { Tracker }
+import ./helpers { at, size_of, tracker_and_worker }
 
 const million = 1_000_000
 
@@ -12,7 +12,7 @@ fn check_size(tracker: Tracker, limit: Int) {
 }
 
 fn lower_twice(restores: Bool) {
-  var tracker = Tracker.new(5 * million, 2027), worker = Worker.new(tracker.add_worker())
+  var (tracker, worker) = tracker_and_worker(5 * million, 2027)
   for order in 1..5 * million { _ = tracker.start(u64(order), at(1)) }
   _ = tracker.start(5_000_000, at(10))
   _ = tracker.expire(at(2))

@@ -2,7 +2,7 @@
 // change. It prints how long each change took, and fails if one took a second.
 
 import orderxor { Task, Tracker, Worker }
-import ./helpers { check_time, far_off, size_of }
+import ./helpers { check_time, far_off, size_of, tracker_and_worker }
 
 const million = 1_000_000
 
@@ -28,7 +28,7 @@ fn complete(edit tracker: Tracker, edit worker: Worker, take tasks: List<Task>) 
 }
 
 fn main() {
-  var tracker = Tracker.new(million, 2027), worker = Worker.new(tracker.add_worker())
+  var (tracker, worker) = tracker_and_worker(million, 2027)
   usual_size = size_of(tracker)
   before_sale = fill(edit tracker, 0)
   for capacity in [2 * million, million, 2 * million] { set_capacity(edit tracker, capacity) }

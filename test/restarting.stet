@@ -3,7 +3,7 @@
 
 import orderxor { Task, Tracker, Worker }
 import random
-import ./helpers { check_time }
+import ./helpers { check_time, tracker_and_worker }
 
 const order_count = 1_000_000
 const batch_size = 1000
@@ -26,7 +26,7 @@ fn report_all(edit tracker: Tracker, edit worker: Worker, take tasks: List<Task>
 }
 
 fn main() {
-  var tracker = Tracker.new(order_count, 2027), worker = Worker.new(tracker.add_worker())
+  var (tracker, worker) = tracker_and_worker(order_count, 2027)
   deadline = Clock.monotonic() + 1h
   var firsts = List.filled_by(10, order => tracker.start(u64(order), deadline))
   if tracker.save(Clock.monotonic()).size > 960 { panic("ten orders took over 960 bytes") }

@@ -3,7 +3,7 @@
 
 import codec
 import orderxor { Batch, Tracker, Worker }
-import ../helpers { at, far_off, received, report }
+import ../helpers { at, far_off, received, report, tracker_and_worker }
 
 fn from_hex(text: Str) -> List<u8> { codec.from_hex(text) else panic("it was hex") }
 
@@ -23,7 +23,7 @@ const batch_bytes =
 const second_child_id: u64 = 17_131_688_404_863_395_086
 
 test "an earlier version's tasks complete their order at the last report" {
-  var tracker = Tracker.new(1, 7), worker = Worker.new(tracker.add_worker())
+  var (tracker, worker) = tracker_and_worker(1, 7)
   _ = tracker.start(100, at(30))
   var parent = received(parent_bytes, 9)
   second = parent.spawn()
@@ -38,8 +38,7 @@ test "an earlier version's tasks complete their order at the last report" {
 }
 
 test "an earlier version's batch still counts" {
-  var tracker = Tracker.new(1, 7)
-  _ = tracker.add_worker()
+  var (tracker, _) = tracker_and_worker(1, 7)
   var worker = Worker.new(tracker.add_worker())
   _ = tracker.start(100, at(30))
   expect tracker.apply(Batch.from_bytes(batch_bytes) else panic("it was a batch")).is_empty()
@@ -47,7 +46,7 @@ test "an earlier version's batch still counts" {
 }
 
 test "tasks and batches are written as before, whatever the run number" (run: u64) {
-  var tracker = Tracker.new(1, 7), worker = Worker.new(tracker.add_worker())
+  var (tracker, worker) = tracker_and_worker(1, 7)
   var parent = tracker.start(100, at(30))
   expect parent.spawn().into_bytes() == child_bytes and parent.into_bytes() == parent_bytes
   expect received(parent_bytes, run).into_bytes() == parent_bytes

@@ -1,8 +1,8 @@
 import orderxor { Batch, Tracker, Worker }
-import ../helpers { far_off, report }
+import ../helpers { far_off, report, tracker_and_worker }
 
 test "an order with one task completes when that's reported" {
-  var tracker = Tracker.new(1, 7), worker = Worker.new(tracker.add_worker())
+  var (tracker, worker) = tracker_and_worker(1)
   task = tracker.start(100, far_off)
   expect task.order == 100 and tracker.is_open(100) and tracker.open_orders() == 1
   expect tracker.apply(report(edit worker, task)) == [100]
@@ -37,7 +37,7 @@ test "five tasks complete at the last report, in each of the 120 arrival orders"
 }
 
 test "one batch can complete several orders, and leave another open" {
-  var tracker = Tracker.new(3, 7), worker = Worker.new(tracker.add_worker())
+  var (tracker, worker) = tracker_and_worker()
   var unfinished = tracker.start(1, far_off)
   _ = unfinished.spawn()
   worker.finish(unfinished)
@@ -47,7 +47,7 @@ test "one batch can complete several orders, and leave another open" {
 }
 
 test "a start is refused if the order is open or there's no room" {
-  var tracker = Tracker.new(1, 7), worker = Worker.new(tracker.add_worker())
+  var (tracker, worker) = tracker_and_worker(1)
   task = tracker.start(100, far_off)
   expect tracker.start(100, far_off) fails :already_open
   expect tracker.start(200, far_off) fails :full
@@ -56,7 +56,7 @@ test "a start is refused if the order is open or there's no room" {
 }
 
 test "a batch that's too early counts when it's offered again" {
-  var tracker = Tracker.new(65, 7), worker = Worker.new(tracker.add_worker())
+  var (tracker, worker) = tracker_and_worker(65)
   var batches = List<Batch>()
   for order in 0..65 {
     batches.push(report(edit worker, tracker.start(u64(order), far_off)))
@@ -69,11 +69,11 @@ test "a batch that's too early counts when it's offered again" {
 }
 
 test "a new tracker with no save gets none of an earlier one's batches or tasks" {
-  var before = Tracker.new(2, 7), old_worker = Worker.new(before.add_worker())
+  var (before, old_worker) = tracker_and_worker(2)
   old_batch = report(edit old_worker, before.start(100, far_off))
   old_task = before.start(200, far_off)
 
-  var tracker = Tracker.new(2, 8), worker = Worker.new(tracker.add_worker())
+  var (tracker, worker) = tracker_and_worker(2, 8)
   task = tracker.start(100, far_off)
   expect tracker.apply(old_batch) fails :unknown_worker
   expect worker.finish(old_task) fails orderxor.ForeignTask {}

@@ -1,10 +1,10 @@
 // Abandoning an attempt, and skipping a batch.
 
-import orderxor { Batch, Tracker, Worker }
+import orderxor { Batch }
 import ../helpers { at, far_off, report, tracker_and_worker }
 
 test "an abandoned attempt's reports neither complete nor spoil its retry" {
-  var tracker = Tracker.new(1, 7), worker = Worker.new(tracker.add_worker())
+  var (tracker, worker) = tracker_and_worker(1)
   var first = tracker.start(100, far_off)
   early = first.spawn()
   late = first.spawn()
@@ -22,13 +22,13 @@ test "an abandoned attempt's reports neither complete nor spoil its retry" {
 }
 
 test "an order that has completed can't be abandoned" {
-  var tracker = Tracker.new(1, 7), worker = Worker.new(tracker.add_worker())
+  var (tracker, worker) = tracker_and_worker(1)
   expect tracker.apply(report(edit worker, tracker.start(100, far_off))) == [100]
   expect not tracker.abandon(100)
 }
 
 test "skipping a lost batch lets later ones in, and doesn't complete its order" {
-  var tracker = Tracker.new(65, 7), worker = Worker.new(tracker.add_worker())
+  var (tracker, worker) = tracker_and_worker(65)
   var batches = List<Batch>()
   for order in 0..65 {
     batches.push(report(edit worker, tracker.start(u64(order), far_off)))

@@ -1,8 +1,8 @@
 import bytes
-import orderxor { Task, Tracker, Worker }
+import orderxor { Task, Tracker }
 import random
 import sim
-import ../helpers { at, far_off, report, size_of }
+import ../helpers { at, far_off, report, size_of, tracker_and_worker }
 
 const word = 8
 
@@ -16,7 +16,7 @@ test "a tracker allocates six words for each order" {
 }
 
 test "a tracker doesn't grow with its orders' tasks, or with the attempts that have ended" {
-  var tracker = Tracker.new(3, 7), worker = Worker.new(tracker.add_worker())
+  var (tracker, worker) = tracker_and_worker()
   empty = size_of(tracker)
   for round in 0..200 {
     var parent = tracker.start(u64(3 * round), far_off)
@@ -37,7 +37,7 @@ test "a tracker doesn't grow with its orders' tasks, or with the attempts that h
 }
 
 test "a worker doesn't grow with an order's tasks, and nor does its batch" {
-  var tracker = Tracker.new(1, 7), worker = Worker.new(tracker.add_worker())
+  var (tracker, worker) = tracker_and_worker(1)
   var parent = tracker.start(100, far_off)
   small = report(edit worker, parent.spawn())
   worker.finish(parent.spawn())
@@ -46,22 +46,16 @@ test "a worker doesn't grow with an order's tasks, and nor does its batch" {
 }
 
 test "a restored tracker takes no more room than the one that was saved" {
-  var tracker = Tracker.new(each(100, 4097), 7)
-  _ = tracker.add_worker()
+  var (tracker, _) = tracker_and_worker(each(100, 4097))
   for order in 0..100 { _ = tracker.start(u64(order), at(30)) }
   expect size_of(Tracker.restore(tracker.save(at(0)), at(0), 1)) <= size_of(tracker)
 }
 
-fn size_when_new(capacity: Int) -> Int {
-  var tracker = Tracker.new(capacity, 7)
-  _ = tracker.add_worker()
-  size_of(tracker)
-}
+fn size_when_new(capacity: Int) -> Int { size_of(tracker_and_worker(capacity).0) }
 
 test "with no orders open, a tracker at once takes what a new one of that capacity does" {
   (before, after) = each((1_000_000, 10), (10, 4097))
-  var tracker = Tracker.new(before, 7)
-  _ = tracker.add_worker()
+  var (tracker, _) = tracker_and_worker(before)
   tracker.set_capacity(after)
   expect size_of(tracker) == size_when_new(after)
 }
@@ -69,7 +63,7 @@ test "with no orders open, a tracker at once takes what a new one of that capaci
 type Ending = completes | times_out | is_abandoned
 
 test "a tracker that's never empty gives its spare memory back when its earlier orders end" {
-  var tracker = Tracker.new(5000, 7), worker = Worker.new(tracker.add_worker())
+  var (tracker, worker) = tracker_and_worker(5000)
   for order in 0..4999 { _ = tracker.start(u64(order), at(1)) }
   last = tracker.start(4999, at(8))
   expect tracker.expire(at(2)).size == 4999
@@ -89,8 +83,7 @@ test "a tracker that's never empty gives its spare memory back when its earlier 
 }
 
 test "lowering at once gives back the room above the most orders that were ever open" {
-  var tracker = Tracker.new(1_000_000, 7)
-  _ = tracker.add_worker()
+  var (tracker, _) = tracker_and_worker(1_000_000)
   for order in 0..100 { _ = tracker.start(u64(order), far_off) }
   for order in 0..99 { expect tracker.abandon(u64(order)) }
   tracker.set_capacity(10)
@@ -105,8 +98,8 @@ test "lowering at once gives back the room above the most orders that were ever 
 data Change { next_order: u64, highest: Int }
 
 test "each lowering's memory comes back with its own orders, whatever follows it" (seed: u64) {
-  var rng = random.new(seed), tracker = Tracker.new(200, 7)
-  var worker = Worker.new(tracker.add_worker()), changes = List<Change>()
+  var rng = random.new(seed), changes = List<Change>()
+  var (tracker, worker) = tracker_and_worker(200)
   var open = List<Task>(), next_order: u64 = 0  // The oldest is first, and times out first.
   for step in 1..=150 {
     match rng.below(10) {

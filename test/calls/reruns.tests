@@ -1,11 +1,11 @@
 // A queue may deliver a task's bytes again, as it does when a worker crashes partway through.
 
-import orderxor { Task, Tracker, Worker }
+import orderxor { Task, Tracker }
 import random
 import ../helpers { at, far_off, received, report, tracker_and_worker }
 
 test "a crashed run's charge doesn't stand in for the next run's ship" {
-  var tracker = Tracker.new(1, 7), worker = Worker.new(tracker.add_worker())
+  var (tracker, worker) = tracker_and_worker(1)
   message = tracker.start(100, at(30)).into_bytes()
   var crashed = received(message, 1), again = received(message, 2)
   first_charge = crashed.spawn()
@@ -22,7 +22,7 @@ test "a crashed run's charge doesn't stand in for the next run's ship" {
 test "none of 5,000 crashes completes an order with a job never done" {
   var rng = random.new(1)
   for crash in 0..5000 {
-    var tracker = Tracker.new(1, u64(crash)), worker = Worker.new(tracker.add_worker())
+    var (tracker, worker) = tracker_and_worker(1, u64(crash))
     message = tracker.start(100, far_off).into_bytes()
     var jobs = ["charge", "pack", "ship"], spawned = List<(Str, Task)>()
     var crashed = received(message, u64(2 * crash)), again = received(message, u64(2 * crash + 1))
@@ -42,7 +42,7 @@ test "none of 5,000 crashes completes an order with a job never done" {
 }
 
 test "an order completes without a crashed run's child, whose late report doesn't reach a retry" {
-  var tracker = Tracker.new(1, 7), worker = Worker.new(tracker.add_worker())
+  var (tracker, worker) = tracker_and_worker(1)
   message = tracker.start(100, at(30)).into_bytes()
   var crashed = received(message, 1), again = received(message, 2)
   first_charge = crashed.spawn()
@@ -67,7 +67,7 @@ test "a rerun that spawns nothing completes its order without the crashed run's 
 }
 
 test "with a fixed number, a crashed run's charge counts as the next run's" {
-  var tracker = Tracker.new(1, 7), worker = Worker.new(tracker.add_worker())
+  var (tracker, worker) = tracker_and_worker(1)
   message = tracker.start(100, at(30)).into_bytes()
   var crashed = received(message, 7), again = received(message, 7)
   first_charge = crashed.spawn()
@@ -93,7 +93,7 @@ test "runs keep their task's order and id, and give their children different ids
 }
 
 test "a task that's run twice doesn't stand in for one that hasn't run" {
-  var tracker = Tracker.new(1, 7), worker = Worker.new(tracker.add_worker())
+  var (tracker, worker) = tracker_and_worker(1)
   var parent = tracker.start(100, at(30))
   twice = parent.spawn().into_bytes()
   last = parent.spawn()
@@ -106,7 +106,7 @@ test "a task that's run twice doesn't stand in for one that hasn't run" {
 }
 
 test "three reports of one task cancel its id, but the counts keep the order open" {
-  var tracker = Tracker.new(1, 7), worker = Worker.new(tracker.add_worker())
+  var (tracker, worker) = tracker_and_worker(1)
   message = tracker.start(100, far_off).into_bytes()
   worker.finish(received(message, 1))
   worker.finish(received(message, 2))

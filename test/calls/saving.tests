@@ -1,18 +1,17 @@
 // A save's size, and which bytes and restart numbers a restore refuses.
 
-import orderxor { Tracker, Worker }
-import ../helpers { at, far_off, report }
+import orderxor { Tracker }
+import ../helpers { at, far_off, report, tracker_and_worker }
 
 test "a save's size follows the open orders, and not the capacity or the orders that have ended" {
-  var tracker = Tracker.new(1_000_000, 7)
-  _ = tracker.add_worker()
+  var (tracker, _) = tracker_and_worker(1_000_000)
   for order in 0..1000 { _ = tracker.start(u64(order), at(30)) }
   for order in 0..990 { expect tracker.abandon(u64(order)) }
   expect tracker.save(at(10)).size <= 960
 }
 
 test "a tracker carries on unchanged after a save" {
-  var tracker = Tracker.new(3, 7), worker = Worker.new(tracker.add_worker())
+  var (tracker, worker) = tracker_and_worker()
   task = tracker.start(100, far_off)
   _ = tracker.start(101, at(5))
   expect tracker.save(at(10)) == tracker.save(at(10))
@@ -21,8 +20,7 @@ test "a tracker carries on unchanged after a save" {
 }
 
 fn save_with_one_order() -> List<u8> {
-  var tracker = Tracker.new(3, 7)
-  _ = tracker.add_worker()
+  var (tracker, _) = tracker_and_worker()
   _ = tracker.start(100, at(30))
   tracker.save(at(10))
 }
@@ -45,7 +43,7 @@ test "bytes that aren't a whole, undamaged save are refused as that, whatever th
 }
 
 test "a batch isn't a save, and nor are any bytes at random" (noise: List<u8>, number: Int) {
-  var tracker = Tracker.new(3, 7), worker = Worker.new(tracker.add_worker())
+  var (tracker, worker) = tracker_and_worker()
   batch = report(edit worker, tracker.start(100, far_off))
   expect Tracker.restore(batch.to_bytes(), at(0), 1) fails :not_a_save
   expect Tracker.restore(noise, at(0), number) fails :not_a_save

@@ -1,7 +1,7 @@
 // Tasks, batches and worker ids that travel as bytes, and are read once. See also reruns.tests.
 
 import orderxor { Batch, Task, Tracker, Worker, WorkerId }
-import ../helpers { at, far_off, received, report }
+import ../helpers { at, far_off, received, report, tracker_and_worker }
 
 test "an order completes with a worker that only gets and sends bytes" (order: u64, id: u64) {
   var tracker = Tracker.new(1, id)
@@ -25,7 +25,7 @@ test "an order completes with a worker that only gets and sends bytes" (order: u
 
 test "a task that's sent on twice completes at the last report, in each of the 24 arrival orders" {
   for arrangement in 0..24 {
-    var tracker = Tracker.new(1, 7), worker = Worker.new(tracker.add_worker())
+    var (tracker, worker) = tracker_and_worker(1)
     var parent = tracker.start(100, at(30)), waiting = List<Task>()
     for run in [u64(5), 6, 5] {
       parent = received(parent.into_bytes(), run)
@@ -45,7 +45,7 @@ test "a task that's sent on twice completes at the last report, in each of the 2
 }
 
 test "bytes that are cut short, or are something else, are refused" {
-  var tracker = Tracker.new(2, 7), worker = Worker.new(tracker.add_worker())
+  var (tracker, worker) = tracker_and_worker(2)
   task = tracker.start(100, far_off).into_bytes()
   batch = report(edit worker, tracker.start(200, far_off)).to_bytes()
   for size in 0..task.size { expect Task.from_bytes(task[..size], 1) is none }
@@ -55,7 +55,7 @@ test "bytes that are cut short, or are something else, are refused" {
 }
 
 test "no change to one byte of a batch panics, or ends an order that it didn't report" {
-  var sender = Tracker.new(3, 7), worker = Worker.new(sender.add_worker())
+  var (sender, worker) = tracker_and_worker()
   message = report(edit worker, sender.start(100, far_off)).to_bytes()
   for position in 0..message.size {
     for value in 0..256 {
@@ -63,8 +63,7 @@ test "no change to one byte of a batch panics, or ends an order that it didn't r
       damaged[position] = u8(value)
       batch = Batch.from_bytes(damaged) else continue
 
-      var tracker = Tracker.new(3, 7)
-      _ = tracker.add_worker()
+      var (tracker, _) = tracker_and_worker()
       _ = tracker.start(100, far_off)
       _ = tracker.start(200, far_off)
       completed = tracker.apply(batch) catch _ { continue }

@@ -1,5 +1,5 @@
-import orderxor { Tracker, Worker }
-import ../helpers { at, far_off, report }
+import orderxor { Tracker }
+import ../helpers { at, far_off, report, tracker_and_worker }
 
 test "an order times out once, just after its deadline" {
   var tracker = Tracker.new(2, 7)
@@ -21,7 +21,7 @@ test "the earliest and latest deadlines are kept exactly" {
 }
 
 test "an order that completed or was abandoned doesn't time out" {
-  var tracker = Tracker.new(2, 7), worker = Worker.new(tracker.add_worker())
+  var (tracker, worker) = tracker_and_worker(2)
   _ = tracker.start(100, at(5))
   expect tracker.apply(report(edit worker, tracker.start(200, at(5)))) == [200]
   expect tracker.abandon(100)
@@ -29,7 +29,7 @@ test "an order that completed or was abandoned doesn't time out" {
 }
 
 test "a retry has its own deadline, and ignores the attempt that timed out" {
-  var tracker = Tracker.new(1, 7), worker = Worker.new(tracker.add_worker())
+  var (tracker, worker) = tracker_and_worker(1)
   slow = tracker.start(100, at(5))
   expect tracker.expire(at(6)) == [100]
   retry = tracker.start(100, at(11))

@@ -1,7 +1,7 @@
 // Adding, listing and removing workers.
 
-import orderxor { Tracker, Worker }
-import ../helpers { far_off, report }
+import orderxor { Tracker }
+import ../helpers { far_off, report, tracker_and_worker }
 
 test "workers are listed in the order they were added, whichever is removed" {
   var tracker = Tracker.new(1, 7)
@@ -14,7 +14,7 @@ test "workers are listed in the order they were added, whichever is removed" {
 }
 
 test "a removed worker's batches are refused, and its id isn't issued again" {
-  var tracker = Tracker.new(1, 7), worker = Worker.new(tracker.add_worker())
+  var (tracker, worker) = tracker_and_worker(1)
   batch = report(edit worker, tracker.start(100, far_off))
   expect tracker.remove_worker(worker.id) and not tracker.remove_worker(worker.id)
   expect tracker.add_worker() != worker.id

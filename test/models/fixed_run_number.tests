@@ -2,7 +2,7 @@
 // reading has the same run number, and every run of a task spawns the same children.
 
 import orderxor { Task, Tracker, Worker }
-import ../helpers { far_off, received, report }
+import ../helpers { far_off, received, report, tracker_and_worker }
 
 const task_count = 7
 
@@ -23,8 +23,7 @@ type FixedTree {
 }
 
 fn FixedTree.new(tracker_id: u64) -> FixedTree {
-  var tracker = Tracker.new(1, tracker_id)
-  worker = Worker.new(tracker.add_worker())
+  var (tracker, worker) = tracker_and_worker(1, tracker_id)
   first = tracker.start(100, far_off)
   var order = FixedTree { tracker, worker, reports: List.filled(task_count, 0) }
   order.send(0, first)

@@ -3,7 +3,7 @@
 
 import orderxor { Task, Tracker, Worker }
 import random
-import ../helpers { far_off, received, report }
+import ../helpers { far_off, received, report, tracker_and_worker }
 
 // The children include those that were spawned before the task was sent on.
 data Run { task: Int, children: List<Int> = [] }
@@ -26,8 +26,7 @@ type GrowingTree {
 type Step = spawn(u8) | send(u8) | deliver(u8) | report(u8)
 
 fn GrowingTree.new(tracker_id: u64) -> GrowingTree {
-  var tracker = Tracker.new(1, tracker_id)
-  worker = Worker.new(tracker.add_worker())
+  var (tracker, worker) = tracker_and_worker(1, tracker_id)
   first = Running { task: tracker.start(100, far_off), run: Run { task: 0 } }
   GrowingTree { tracker, worker, running: [first] }
 }
