@@ -1,5 +1,5 @@
 import orderxor { Batch, Tracker, Worker }
-import ../helpers { far_off, report, tracker_and_worker }
+import ../helpers { arranged, far_off, report, tracker_and_worker }
 
 test "an order with one task completes when that's reported" {
   var (tracker, worker) = tracker_and_worker(1)
@@ -17,7 +17,7 @@ test "five tasks complete at the last report, in each of the 120 arrival orders"
     charge = checkout.spawn()
     pack = ship.spawn()
     label = ship.spawn()
-    var waiting: List<Batch> = [
+    waiting: List<Batch> = [
       report(edit ann, checkout),
       report(edit bo, ship),
       report(edit ann, charge),
@@ -25,13 +25,10 @@ test "five tasks complete at the last report, in each of the 120 arrival orders"
       report(edit ann, label),
     ]
 
-    var digits = arrangement
-    for left in reverse 1..=5 {
-      batch = waiting.remove(digits % left)
-      digits /= left
-      expect tracker.apply(batch).size == Int(left == 1)
+    for position, batch in arranged(waiting, arrangement) {
+      expect tracker.apply(batch).size == Int(position == 4)
       expect tracker.apply(batch) fails :repeated
-      expect tracker.is_open(100) == (left > 1)
+      expect tracker.is_open(100) == (position < 4)
     }
   }
 }

@@ -1,7 +1,7 @@
 // Tasks, batches and worker ids that travel as bytes, and are read once. See also reruns.tests.
 
 import orderxor { Batch, Task, Tracker, Worker, WorkerId }
-import ../helpers { at, far_off, received, report, tracker_and_worker }
+import ../helpers { arranged, at, far_off, received, report, tracker_and_worker }
 
 test "an order completes with a worker that only gets and sends bytes" (order: u64, id: u64) {
   var tracker = Tracker.new(1, id)
@@ -34,12 +34,9 @@ test "a task that's sent on twice completes at the last report, in each of the 2
 
     expect Set.of(waiting.map(child => child.id)).size == 3
     waiting.push(parent)
-    var digits = arrangement
-    for left in reverse 1..=4 {
-      task = waiting.remove(digits % left)
-      digits /= left
-      expect tracker.apply(report(edit worker, task)).size == Int(left == 1)
-      expect tracker.is_open(100) == (left > 1)
+    for position, task in take arranged(waiting, arrangement) {
+      expect tracker.apply(report(edit worker, task)).size == Int(position == 3)
+      expect tracker.is_open(100) == (position < 3)
     }
   }
 }
