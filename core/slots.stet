@@ -4,7 +4,7 @@
 // Tracker and not here.
 
 import ./deadlines { Deadlines, no_deadline }
-import ./directory { Capacity, Directory, SlotCount }
+import ./directory { Capacity, Directory }
 import ./entry { Entry }
 import ./lists
 import ./save { Save, SavedOrder }
@@ -89,8 +89,8 @@ pub fn Slots.set_capacity(edit self, capacity: Capacity, salt: u64) {
   claim @directory.capacity == capacity and @hold_the_same_as(old self)
   claim @slot_count() == capacity or not @is_vacant(@slot_count() - 1)
 
-  needed = @needed_for(capacity)
-  if capacity != @directory.capacity or needed != @slot_count() { @rebuild(needed, capacity, salt) }
+  has_spare_top = @slot_count() > capacity and @entries.last() == entry.vacant
+  if capacity != @directory.capacity or has_spare_top { @rebuild(capacity, salt) }
 }
 
 // Gives back the spare slots above the last order, once no high straggler is left.
@@ -99,29 +99,19 @@ pub fn Slots.trim(edit self, salt: u64) {
   claim @directory.capacity == old @directory.capacity and @hold_the_same_as(old self)
   claim @is_trimmed()
 
-  capacity = @directory.capacity
-  if @slot_count() > capacity and @directory.high_stragglers == 0 {
-    @rebuild(@needed_for(capacity), capacity, salt)
+  if @slot_count() > @directory.capacity and @directory.high_stragglers == 0 {
+    @rebuild(@directory.capacity, salt)
   }
 }
 
-// The fewest slots that cover both a capacity and the last slot that's in use.
-fn Slots.needed_for(self, capacity: Capacity) -> SlotCount {
-  proved require @are_in_step()
-  claim result >= capacity and every slot in result..@slot_count() { @is_vacant(slot) }
-  claim result == capacity or result <= @slot_count() and not @is_vacant(result - 1)
+// Gives all three tables the fewest slots that cover both the capacity and the last order's slot.
+fn Slots.rebuild(edit self, capacity: Capacity, salt: u64) {
+  proved require @are_in_step() and @directory.open_orders <= capacity
+  claim @directory.capacity == capacity and @hold_the_same_as(old self)
+  claim @slot_count() == capacity or not @is_vacant(@slot_count() - 1)
 
   last_used = @entries.find_last_where(held => held != entry.vacant) else 0
-  max(capacity, last_used + 1)
-}
-
-// Makes all three tables this long, with each order still in its slot.
-fn Slots.rebuild(edit self, slot_count: SlotCount, capacity: Capacity, salt: u64) {
-  proved require @are_in_step() and @directory.open_orders <= capacity <= slot_count
-  proved require every slot in slot_count..@slot_count() { @is_vacant(slot) }
-  claim @slot_count() == slot_count and @directory.capacity == capacity
-  claim @hold_the_same_as(old self)
-
+  slot_count = max(capacity, last_used + 1)
   lists.resize(edit @entries, slot_count, entry.vacant)
   @deadlines.resize(slot_count)
   held: List<OrderId?> = List.filled_by(slot_count, slot => {
