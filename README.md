@@ -1,43 +1,87 @@
 # orderxor
 
-A Stet package that follows an order's branching background tasks in one checksum word, and notices
-when they've all finished, whatever order their reports arrive in.
+This Stet package tells you when all the background work for an order is done. A checkout may start
+a charge and a shipment, and those may start more tasks, on any number of workers. Word of their
+finishing comes late, twice or out of order, and sometimes never. The package says once for each
+order that it has completed or timed out, and it needs only 48 MB for a million open orders.
 
-Each task has a mixed 64-bit id. It's XORed into its order's checksum when the task is created and
-again when it finishes, so finished work cancels out. An order is complete when its checksum is zero
-and as many tasks have finished as were created. An order takes six words however many tasks it has,
-so a million take 48 MB.
-
-## Using it
-Add it to your project with `stet add DIR shop/orderxor`, where DIR is this folder.
+## An example
+A *tracker* starts an *attempt* at an order, and gives you its first *task*, which may spawn more. A
+*worker* finishes tasks, and merges their *reports* into a *batch*. The tracker applies each batch,
+and returns the orders that it completes. Save this as example.stet, beside this package's folder:
 
 ```stet
 import shop/orderxor { Tracker, Worker }
 
 fn main() {
-  // Room for a million open orders, and a random id that tells this tracker from any other.
-  var tracker = Tracker.new(1_000_000, u64(Random.below(Int.max_value())))
+  // Room for a thousand open orders, and a random id that tells this tracker from any other.
+  var tracker = Tracker.new(1000, u64(Random.below(Int.max_value())))
   var worker = Worker.new(tracker.add_worker())
+  now = Clock.monotonic()
 
-  var checkout = tracker.start(1001, Clock.monotonic() + 30s)
+  var checkout = tracker.start(1001, now + 30s)
   charge = checkout.spawn()
   ship = checkout.spawn()
-  worker.finish(ship)  // Any order will do.
+  worker.finish(ship)  // Tasks may finish in any order.
   worker.finish(checkout)
   worker.finish(charge)
+  _ = tracker.start(1002, now + 30s)  // This order's task is never finished.
 
   if worker.flush() is some(batch) {
     completed = tracker.apply(batch) catch :repeated { [] }
     for order in completed { Console.print("order {order} is complete") }
   }
 
-  for order in tracker.expire(Clock.monotonic()) { Console.print("order {order} timed out") }
+  // A real service would call this every so often, with the time that it is then.
+  for order in tracker.expire(now + 1m) { Console.print("order {order} timed out") }
 }
 ```
 
-demo/main.stet is a longer program, with reversed and repeated batches, a timeout and a retry. Build
-it with `stet build demo/main.stet -o tmp/demo`.
+These commands make a project, add the package from the folder orderxor, and run the example:
 
+```sh
+stet new myshop tool empty
+cd myshop
+stet add ../orderxor shop/orderxor
+cp ../example.stet src/main.stet
+stet run
+```
+
+The last one prints:
+
+```text
+order 1001 is complete
+order 1002 timed out
+```
+
+For a longer example, with repeated batches and a retry, run `stet run demo/main.stet` here.
+
+## What you can rely on
+The tracker keeps no list of tasks. Each task has a 64-bit id, which is XORed into its order's
+checksum when it's created and again when it finishes, so finished work cancels out. An order is
+complete when its checksum is zero and as many tasks have finished as were created.
+
+**These are proved,** for any number of calls, with batches arriving in any order and any number of
+times, the capacity changed at any point, and the tracker restored from a save that it's just made:
+- An order is never left open once all its tasks have been reported, in batches that were applied.
+- Each attempt ends only once: it completes, times out or is abandoned.
+- A batch completes an order exactly when its attempt has no reports still to come, or those to come
+  cancel out in both checksum and count. No other attempt's reports come into it.
+- No batch counts twice, and one that's neither applied nor skipped is never taken for a repeat.
+
+The proof supposes that a task's bytes are read once at most, that no worker's or tracker's id is
+reused, that tasks and batches arrive undamaged, and that only a batch that was sent is skipped.
+
+**These are only tested:**
+- **An order doesn't complete early.** It would if its counts balanced while the ids of its
+  unreported tasks happened to cancel. The odds are about 1 in 2^64 for each update, if the ids are
+  as good as random. They aren't cryptographic, so workers have to be trusted.
+- Orders behave as "When a task runs again" says, if a task is delivered more than once.
+- After a crash that loses work, a saved order completes at its last report.
+- The routine for saving and restoring does what's said below, and a damaged save is refused.
+- Memory and saves take the bytes that are given here.
+
+## The calls
 | Call | What it does |
 |-|-|
 | `tracker.start(order, deadline)` | Opens an attempt at an order, and returns its first task. Fails with `:already_open` or `:full`. |
@@ -47,23 +91,20 @@ it with `stet build demo/main.stet -o tmp/demo`.
 | `tracker.apply(batch)` | Returns the orders that the batch completes. Fails with `:repeated`, `:too_early(missing)` or `:unknown_worker`. |
 | `tracker.expire(now)` | Ends and returns the orders whose deadlines have passed. To retry one, start it again. |
 | `tracker.abandon(order)` | Ends an attempt early. If it returns true, the order was still open, and can be retried. |
-| `tracker.skip_batch(worker_id, sequence)` | Gives up on a batch that's lost for good. Its orders will time out. |
+| `tracker.is_open(order)`, `tracker.open_orders()` | Say which orders are open, and how many. |
 | `tracker.add_worker()`, `tracker.remove_worker(id)` | Issue an id for one Worker, and forget it. A worker that restarts needs a new id. |
-| `tracker.workers()` | Lists the known workers in the order they were added, each with its `id` and its `oldest_missing` batch, the oldest that's neither applied nor skipped. |
+| `tracker.workers()` | Lists the known workers, each with its `id` and its `oldest_missing` batch. |
+| `tracker.skip_batch(worker_id, sequence)` | Gives up on a batch that's lost for good. Its orders will time out. |
+| `tracker.capacity()`, `tracker.set_capacity(capacity)` | Say how many orders may be open, and change that. A change fails with `:below_open_orders`. |
 | `tracker.save(now)` | Returns the tracker as bytes, and leaves it unchanged. |
 | `Tracker.restore(save, now, restart_number)` | Returns a tracker that carries on from a save. Fails with `:not_a_save` or `:bad_restart_number`. |
-| `tracker.is_open(order)`, `tracker.open_orders()` | Say which orders are open, and how many. |
-| `tracker.capacity()`, `tracker.set_capacity(capacity)` | Say how many orders may be open, and change that. A change fails with `:below_open_orders`. |
 
-The package has no ports, so the queues, threads and clock are yours. Workers share nothing with the
-tracker or each other. To send a value to another process, use `task.into_bytes()`,
-`batch.to_bytes()` or `worker.id.to_bytes()`, and its type's `from_bytes`. Reading a task also takes
-a run number, as the next section explains.
-
-- **Keep a batch until it's applied, or refused as `:repeated` or `:unknown_worker`.** Sending it
-  again is always safe. `:too_early` means that it's 64 or more ahead of a missing batch from the
-  same worker, and has to be offered again after that one. If you save the tracker, keep batches
-  for longer, as "Saving and restoring" says.
+The queues, threads and clock are yours, and workers share nothing with the tracker or each other.
+To send a value to another process, use `task.into_bytes()`, `batch.to_bytes()` or
+`worker.id.to_bytes()`, and its type's `from_bytes`. There are four rules to keep:
+- **Keep a batch until it's applied, or refused as `:repeated` or `:unknown_worker`,** and longer if
+  you save the tracker. Sending it again is always safe. `:too_early(missing)` means that it's 64 or
+  more ahead of that batch from the same worker, and has to be offered again after that one.
 - **Remove a worker only after its batches are applied, and skip only a batch that was sent.** The
   orders in a batch that's refused for either reason can only time out.
 - **Never reuse an id.** A second Worker with the same id has its batches refused as `:repeated`,
@@ -73,76 +114,190 @@ a run number, as the next section explains.
   refuses bytes of the wrong shape. One changed byte can renumber a batch, so that a good one is
   refused as `:repeated`.
 
-## Reading a task from bytes
-A queue may deliver a task again, as it does when a worker crashes. So each reading takes a run
-number, which is any `u64`. **Draw it at random, afresh for each reading:**
+These can stop your program:
+- **Running out of memory ends the process.** `Tracker.new`, `set_capacity` and `restore` don't
+  refuse a capacity that's too large for the machine.
+- **A number that's out of range panics.** That's a negative batch number, or a capacity outside 1
+  to 2^32 - 1, as in `set_capacity(tracker.open_orders())` on an empty tracker.
+- **A counter that runs out panics.** Between restarts, a tracker can start 2^42 attempts and add
+  2^42 workers, or 2^62 of each if it has never been restored. A worker has to be flushed before it
+  has 2^32 updates pending, and has under 2^63 batches.
 
-```stet
-import shop/orderxor { Task }
+## When a task runs again
+A queue may deliver a task again, as it does when a worker crashes. So `Task.from_bytes(bytes, run)`
+takes a *run number*, which is any `u64`. It only affects the ids of the children that the task
+spawns from then on. **Draw it at random, afresh for each reading,** as in
+`Random.bytes(8).le64(0) else panic("there are 8 bytes")`. Any numbers that differ will do, but not
+a worker's own counter, since another worker or a restart would repeat it.
 
-// Returns none if the bytes aren't a task.
-fn receive(message: [u8]) -> Task? {
-  run = Random.bytes(8).le64(0) else panic("there are 8 bytes")
-  Task.from_bytes(message, run)
-}
-```
+**With a different number for each reading,** an order completes only when its first task is done. A
+task is done when one of its runs has been reported, and all of that run's children are done. The
+tracker never learns of a crashed run's children, so:
+- **A rerun has to spawn all of its children again,** or the order can complete without them.
+- The order may complete before one of the crashed run's children has finished.
+- If one of those is reported, the order may time out, though all of its work was done.
 
-The number only affects the ids of the children that the task spawns from then on. The task keeps
-its own id, order and attempt, and the children that it had already spawned.
-
-**With a different number for each reading,** each run's children have ids of their own, whatever it
-spawns. An order then completes only when its first task is done. A task is done when one of its
-runs has been reported, and all of that run's children are done. Numbers as close as 0, 1 and 2 work
-as well as random ones, but a worker's own counter won't do, since another worker or a restart would
-repeat it. The cost is that the tracker never learns of a crashed run's children:
-- If one of them is reported, the order may time out, though all of its work was done.
-- The order may complete before one of them has finished.
-
-**With a fixed number,** each run gives its nth child the same id. That's only safe if your tasks
-always spawn the same children in the same order, and send the same ones as bytes. Have your queue
-drop a child whose `task.id` it has had, and an order then survives a crash, with no stray children.
-The cost is that **if two runs ever differ, the order may complete with work undone,** since one
-run's child can stand in for a different child of the other.
+**With a fixed number,** each run gives its nth child the same id. Have your queue drop a child
+whose `task.id` it has had, and an order then survives a crash, with no stray children. But:
+- **If two runs ever differ, the order may complete with work undone,** since one run's child can
+  stand in for another. Each has to spawn the same children in the same order, and send the same
+  ones as bytes.
+- **A task that's put back unfinished keeps its id,** so such a queue drops that task too.
 
 With either choice, if two runs of one task are both reported, the order may time out.
 
 ## Changing the capacity
-`tracker.set_capacity(capacity)` raises or lowers the capacity of a running tracker, and counts from
-the next start. It takes any capacity that `Tracker.new` does, from 1 to 2^32 - 1. One that's below
-the number of open orders is refused as `:below_open_orders`, and nothing changes. Open orders,
-workers, tasks and batches all carry on as they were.
+`set_capacity` counts from the next start, and orders, workers, tasks and batches all carry on.
+Lowering gives the spare memory back, down to 48 bytes for each order of the capacity. With none
+open, that happens at once. An open order can't be moved, so otherwise only the room above the last
+one comes back then:
+- **The rest comes back when the orders that were open at the lowering have ended,** if not sooner.
+  The `apply` or `expire` that ends the last of them does it, or the next to succeed if that one is
+  abandoned. Orders that start later never hold it up.
+- **That goes for each lowering, whatever lowerings follow,** and across a restore, which needs that
+  room too. But while a later lowering waits for its own orders, the tracker may keep up to a
+  quarter more room than the earlier capacity.
+- **A single order can hold up all of that memory,** so give your orders deadlines, or abandon one
+  that's stuck.
 
-**Lowering gives the spare memory back,** so that the tracker again takes six words for each order
-that it has room for:
-- **With no orders open,** that happens at once.
-- **Otherwise it happens when the orders that were open at the lowering have ended,** if not sooner.
-  The `apply` or `expire` that ends the last of them does it. If that one is abandoned, it's the
-  next `expire`, or the next `apply` that accepts its batch. Orders that start after the lowering
-  never hold it up, so the tracker needn't ever be empty.
-- **That goes for each lowering, whatever lowerings follow,** and across a save and restore. But
-  while a later one still waits for its own orders, the tracker may keep up to a quarter more room
-  than the earlier capacity. The latest lowering gives back all of its spare room.
-
-The wait is because an order's tasks name its place in the tracker, so it can't be moved. The
-lowering itself gives back the spare room above the last place that's in use. A single order can
-hold up the rest for as long as it's open, so give your orders deadlines, or abandon one that's
-stuck.
-
-A change takes time in proportion to the tracker's room, and so does a call that gives memory back.
-Those calls are few, since each frees a fifth of the room or more, or all that's spare. Each needs
-more memory while it runs, since it builds new tables before it frees the old ones.
+A change takes time in proportion to the room that the tracker holds, and so does a call that gives
+memory back. Those calls are few, since each frees a fifth of the room or more, or all that's spare.
+Each needs more memory while it runs, since it builds new tables before it frees the old ones.
 
 ## Saving and restoring
 Save the tracker every few seconds, and restore it after a deploy or a crash, while the workers and
-queues keep running. A save can't know what came after it, so the routine also relies on your own
-record of starts and endings. After a restore:
-- **An attempt whose ending you've recorded stays ended,** whether it completed, timed out or was
-  abandoned.
+queues keep running. Copy [the routine](#the-routine) at the end of this page to do that. A save
+can't know what came after it, so the routine also relies on your own record of starts and endings.
+After a restore:
+- **An attempt whose ending you've recorded stays ended.** It's never reported again, even if the
+  crash came before you acted on it. So store what's left to do, such as a retry, in the same
+  transaction.
 - **An order that should be open, but whose attempt was lost, is started afresh.** The lost
   attempt's reports are ignored, though its tasks may still run, so make those safe to repeat.
 - **Other saved orders keep their progress.**
 
-This is the whole routine:
+The routine's `open_tracker` tells for itself whether this is the first start, and works after a
+kill at any point. Once it has returned a tracker, it fails if the save or the restart file is
+missing or damaged, and changes nothing. It only makes a new tracker again if both files and the
+record's marks are all gone.
+
+### Your record
+It's a list of events, which may be a table in your database, and demo/record.stet is a small one to
+try. `record.add` only returns once they would survive a crash. If it fails, stop the tracker, as if
+it had crashed. Record each event before you next start or end that order, or call `store`.
+
+| Record | When | Keep it until |
+|-|-|-|
+| `:started(order)` | The routine's `start` does it, so use that for retries too. It has to return before you accept the order. | You drop a later ending of that order. Drop every start before an ending along with it, or the order is started afresh. |
+| `:ended(order)` | Call `record_endings` before you act on an ending. | It's before the mark of the oldest stored save that you might restore. |
+| `:saved(hash)`, a save's *mark* | The routine's `store` does it. | You'd no longer restore that save. It's then refused as `SaveNotInRecord`, since the endings after it may be gone too. |
+
+**The limit is a crash between an ending and your recording it.** The routine then takes the order
+to be open, and starts it afresh if it isn't in the save. If it is, it ends a second time, and one
+that had completed can time out. Either can lead to its work being done twice. So give the workers
+time to resend before the first `expire`, and make a charge or a shipment safe to repeat.
+
+### What a restore does
+A save takes at most 64 bytes for each open order and each worker, and 256 more. Its checksum stops
+damage and not forgery, so keep saves where only you can write. The new clock needn't match the old
+one: each order has the time left that it had at the save, so downtime doesn't count.
+
+**Stop the old tracker first, and give a higher restart number at every restore,** even of the same
+save or an older one, as the routine does. It's from 1 to 1,000,000. A save can't know of numbers
+that were used after it, and if one is used again, a lost attempt's reports can complete the wrong
+order.
+
+`Tracker.restore` undoes all that the old tracker did after the save. The routine deals with the
+first of these, and the rest are up to you:
+- **Attempts that have ended since are open again,** even in place of a retry. Those that were
+  started since are lost, and never complete or time out.
+- **Workers that were added since are unknown,** and each needs a new id and a new Worker. Their old
+  batches can be thrown away, and the saved orders in them can only time out. To avoid that, store a
+  save before you give a new worker any tasks.
+- **Workers that were removed since are known again.** So keep a removed worker's batches until a
+  save from after its removal is stored.
+- **Batches that were applied or skipped since are accepted again.** Skip a lost one again.
+- **A capacity that was set since is forgotten.** Set it again, or store a save after the change.
+  The routine only raises it as far as the orders that it starts afresh need.
+
+**To fall back on an older save, keep the batches and the record for it too.** Give `discard` the
+list from the oldest save that you might restore. An order whose batch is gone can only time out,
+and you have to skip a worker's discarded batches, or its new ones can be refused as `:too_early`.
+
+### Upgrading and rolling back
+- **Change over from the earlier routine at a deploy, with a save made last of all.** Its save has
+  no mark, so the routine can't tell which attempts it has, and only takes it while the record has
+  no marks. A record that's been lost has none either, so have `record.events` fail in that case.
+- **If the earlier routine was killed in its first start,** remove tracker.restart by hand.
+- **In a rollback,** the earlier routine can't read today's restart file. And a version that can't
+  change its capacity refuses a save with an order beyond the capacity, as `:not_a_save`.
+
+## Speed
+These were measured by hand on one core of a shared Xeon, where some runs take twice as long. To
+repeat one, build its script and run that, as in `stet build test/million.stet -o tmp/million`.
+
+| Script | Typical times |
+|-|-|
+| test/million.stet | With a million orders open, it takes 110 ns to start one, 30 ns to finish a task, 20 ns to apply its report and 9 ns to refuse a repeated batch. It takes 220 ns to time out an order, and 200 ns to find that none has. |
+| test/restarting.stet | A million orders save in 70 ms and 27 MB, and restore in 160 ms. With large ids and a high restart number, each takes 200 ms, and the save 41 MB. |
+| test/resizing.stet | A change between one million and two million takes 40 ms, with a million open. |
+| test/dealing.stet | 500,000 orders complete on 16 workers in 0.1 s, whether they're dealt in turn or by a hash, so long as the tracker's id is random. |
+
+The last three only check that each job takes under a second, and test/lowering.stet that 500,000
+expiries after a lowering take under two.
+
+## What else is proved
+These hold for each call, even if you break the rules above, though a restore can undo what was done
+after the save. A batch is *seen* once it's been applied or skipped.
+- Every loop ends, and no index or sum can fail. (`stet add` mentions 3 loops that may not
+  terminate, since it doesn't run these proofs.)
+- A tracker never has more open orders than its capacity, and it's full when it has that many.
+- `start` is refused exactly when the order is open or the tracker is full. Otherwise it opens an
+  attempt with a number that the tracker has never used, and changes no other order.
+- `apply` counts each report toward its own attempt, ignores those for attempts that have ended, and
+  returns just the orders whose checksum and count both reach zero, each once.
+- `expire` ends and returns just the orders whose deadlines are earlier than now, each once.
+  `abandon` ends just the order that it's given. Only a restore moves an open attempt's deadline.
+- A batch is accepted or skipped exactly when it's unseen, from a known worker, and less than 64
+  ahead of that worker's oldest unseen one. That marks it as seen, and no other, until its worker is
+  removed. A refusal changes nothing and gives the right reason.
+- `workers` lists just the known workers, in the order they were added, each with its oldest unseen
+  batch. A tracker issues no worker id twice, and only a restore brings back one that was removed.
+- A worker merges its reports into one update for each attempt, and loses none. A flush hands them
+  all over, in a batch with the next number.
+- The first 2^64 children of one run have different ids. Two readings of the same bytes give their
+  nth child the same id exactly when they have the same run number. That other ids differ is chance.
+- Batches, worker ids and tasks read back from their bytes as they were, apart from the ids that a
+  task will give its next children.
+- `set_capacity` is refused exactly when more orders are open than the new capacity, and then
+  changes nothing. Otherwise it changes only the capacity and the room, which no other call raises.
+- An order always starts within the capacity. After an `expire`, or an `apply` or `set_capacity`
+  that's accepted, no room is left beyond the capacity unless an open order is there. The bound of a
+  quarter after a lowering is proved too, on the same terms as the four main guarantees.
+- No bytes make a restore panic. A tracker's own save is only refused as `:bad_restart_number`, and
+  exactly when that number is over 1,000,000 or no higher than the saved tracker's.
+- The restored tracker has the same id, capacity, open orders, progress, workers and seen batches.
+  Each deadline moves by the clock's shift, as far as the clock's range allows, and an order that
+  never times out still never does.
+- So long as each restore has a higher restart number, no worker id is issued again, and the reports
+  of an earlier attempt that isn't in the save never change any order.
+- Starting or abandoning an order never allocates, which the compiler checks in this project's
+  builds, but not in yours.
+
+## Where things are
+To check everything, run `stet prove --thorough`, and then `stet test --thorough --scripts`.
+
+| Path | What's there |
+|-|-|
+| orderxor.stet | It names all that users can import. |
+| core/ | This is the code, with each call's claims, and each module's own tests beside it. Start at tracker.stet, task.stet and worker.stet. The proofs about many calls are in proved.stet. |
+| demo/ | It has the longer example and the routine. routine.tests runs the routine beside a model, kills it partway and damages its files. |
+| test/calls/ | These tests use the public calls, with a file for each subject, such as timeouts, memory or an earlier version's bytes. |
+| test/models/ | These run generated steps beside plain models: one of the whole package, through crashes too, and one for each way of choosing run numbers. |
+| test/ | The scripts here check time and memory at full size, that misuses such as copying a task don't compile, and that this page's example and routine work. The helpers are shared by all the tests. |
+
+## The routine
+This is demo/routine.stet. You call its six numbered functions.
 
 ```stet
 import io
@@ -300,215 +455,3 @@ fn RestartFile.load() -> RestartFile {
   forms.first_where(form => form.contents() == text) else fail DamagedRestartFile {}
 }
 ```
-
-`open_tracker` tells for itself whether this is the first start, and works after a kill at any
-point. Once it has returned a tracker, it fails if the save or the restart number is missing or
-damaged, and changes nothing. It only makes a new tracker again if both files and the record's marks
-are all gone.
-
-### Your record
-It's a list of events, which may be a table in your database. `record.add` only returns once they
-would survive a crash. If it fails, stop the tracker, as if it had crashed. demo/record.stet is a
-small one to try the routine with.
-
-| Record | When | Keep it until |
-|-|-|-|
-| `:started(order)` | The routine's `start` does it, so use that for retries too. It has to return before you accept the order | You drop a later ending of that order. Drop every start before an ending along with it, or the order is started afresh. |
-| `:ended(order)` | After `apply` or `expire` returns the order, or `abandon` returns true, before you act on that | It's before the mark of the oldest stored save that you might restore. |
-| `:saved(hash)`, a save's *mark* | `store` does it, just before it stores the save | You'd no longer restore that save. |
-
-Record each event before you next start or end that order, and before the next `store`. A save whose
-mark you've dropped is refused as `SaveNotInRecord`, since the endings after it may be gone too.
-
-**The limit is a crash between an ending and your recording it.** The routine then takes the order
-to be open. If the attempt is in the save, it ends a second time, and perhaps in another way: one
-that had completed can time out, if `expire` runs before its worker has resent. If it isn't in the
-save, the order is started afresh. Either can lead to its work being done twice. So give the workers
-time to resend before the first `expire`, and make a charge or a shipment safe to repeat.
-
-An ending that is recorded is never reported again, even if the crash came before you acted on it.
-So store what's left to do, such as a retry, in the same transaction.
-
-A save from before you kept marks still restores, while the record has none. The routine can't tell
-which attempt at an order such a save has, so change over at a deploy, with a save made last of all.
-A record that's been lost has no marks either, so have `record.events` fail in that case.
-
-### What a restore does
-A save takes at most 64 bytes for each open order and each worker, and 256 more, whatever the
-capacity. It has a checksum, and bytes that were cut short, added to or changed are refused as
-`:not_a_save`. That stops damage and not forgery, so keep saves where only you can write.
-
-The restored tracker has the saved id, capacity, open orders, progress and workers, and knows just
-which batches had been applied or skipped. Its workers keep their ids, and can finish tasks from
-before or after the restart. If open orders were holding up spare memory, they still do.
-
-The new clock needn't have anything to do with the old one. Each order has the time left that it had
-at the save, or is overdue by as much, so downtime doesn't count. One that never times out still
-never does, and a deadline that would fall outside the clock's range stops at its end.
-
-- **Give a higher restart number at every restore,** even of the same save or an older one, and
-  stop the old tracker first. A number that isn't from 1 to 1,000,000, or is no higher than the
-  saved tracker's, is refused as `:bad_restart_number`. But a save can't know of numbers that were
-  used after it, and if one is used again, a lost attempt's reports can complete the wrong order.
-- **To fall back on an older save, keep the batches and the record for it too.** Give `discard` the
-  list from the oldest save that you might restore. An order whose batch is gone can only time out.
-- **Between restarts, a tracker can start 2^42 attempts and add 2^42 workers,** and it panics beyond
-  that. One that has never been restored has 2^62 of each.
-
-`Tracker.restore` undoes all that the old tracker did after the save. The routine deals with the
-first two of these, and the rest are up to you:
-- **Attempts that have ended since are open again,** even in place of a retry.
-- **Attempts that were started since are lost.** They never complete or time out, and their reports
-  are ignored.
-- **Workers that were added since are unknown.** A worker that isn't in the restored list needs a
-  new id and a new Worker. Its old batches can be thrown away, and the saved orders in them can only
-  time out. To avoid that, store a save before you give a new worker any tasks.
-- **Workers that were removed since are known again.** So keep a removed worker's batches until a
-  save from after its removal is stored.
-- **Batches that were applied or skipped since are accepted again.** Skip a lost one again.
-- **A capacity that was set since is forgotten.** Set it again, or store a save after the change.
-  The routine only raises it as far as the orders that it starts afresh need.
-
-## Speed
-test/million.stet keeps a million orders open, and finishes their 7 million tasks in a random order.
-Build it with `stet build test/million.stet -o tmp/million`. These are typical times on one core of
-a shared Xeon, where some runs take twice as long.
-
-| To | Takes |
-|-|-|
-| Start an order | 110 ns |
-| Finish a task | 30 ns |
-| Apply a task's report | 20 ns |
-| Refuse a repeated batch | 9 ns |
-| Time out an order | 220 ns |
-| Find that no order has timed out | 200 ns |
-
-test/restarting.stet saves a million open orders in about 70 ms and 27 MB, and restores them in
-about 160 ms. With large order ids and a high restart number, each takes about 200 ms, and the save
-41 MB.
-
-test/resizing.stet changes the capacity between one million and two million, with a million orders
-open, in about 40 ms.
-
-With a random tracker id, any way of choosing workers from the order ids takes about as long as
-dealing in turn. test/dealing.stet completes 500,000 orders on 16 workers in about 0.1 s, in turn or
-by a hash.
-
-## What's proved
-An *attempt* is one start of an order, and a *report* is what a finished task leaves. A batch is
-*seen* once it's been applied or skipped.
-
-**Over a whole run.** core/proved.stet makes the real calls on a tracker and all of its tasks,
-workers and batches. These hold after any number of them, with tasks sent on as bytes and read with
-any run numbers, batches arriving in any order and any number of times, the capacity changed at any
-point, and the tracker restored at any point from a save that it has just made:
-- An order is never left open once all of its tasks have been reported, in batches that were
-  applied.
-- Each attempt ends once. An order has completed, timed out or been abandoned exactly as often as it
-  was started, apart from the one attempt that may still be open.
-- Applying a batch completes an order exactly when its attempt has no reports still to come, or
-  those to come cancel out in both checksum and count. That they almost never cancel is only tested.
-  No other attempt's reports come into it, not even the same order's.
-- No batch counts twice, and one that hasn't been seen is never taken for a repeat.
-- Once the orders that were open at a lowering have ended, an `expire` or an accepted batch leaves
-  room for at most a quarter more than the highest capacity since that lowering. If that's still the
-  capacity, it leaves no spare room.
-
-That proof stops at what a caller has to get right. It supposes that a task's bytes are read once at
-most, each worker id goes to one Worker, tasks and batches arrive undamaged, no two trackers share
-an id, and only a batch that was really sent is skipped.
-
-**For each call,** even if the caller gets those wrong:
-- `start` is refused exactly when the order is open or the tracker is full. Otherwise it opens an
-  attempt with a number that the tracker has never used, and changes no other order.
-- A tracker never has more open orders than its capacity, and it's full exactly when it has that
-  many.
-- `set_capacity` is refused exactly when more orders are open than the new capacity, and then
-  changes nothing. Otherwise the tracker has that capacity, and the same id, restart number, open
-  orders, progress, deadlines, workers and seen batches. No other call changes the capacity.
-- Only `set_capacity` adds room to a tracker, and an order always starts within the capacity. After
-  an `expire`, or an `apply` or `set_capacity` that's accepted, no room is left beyond the capacity,
-  unless an open order is still there. How many bytes the room takes is only tested.
-- `expire` ends and returns just the orders whose deadlines are earlier than now, each once.
-  `abandon` ends just the order that it's given. No call changes an open attempt's deadline.
-- `apply` counts each report toward its own attempt, ignores those for attempts that have ended, and
-  returns just the orders whose checksum and count both reach zero, each once.
-- A batch is accepted or skipped exactly when it's unseen, from a known worker, and less than 64
-  ahead of that worker's oldest missing batch. That marks it as seen, and no other. A refusal
-  changes nothing and gives the right reason, and `:too_early` holds the oldest missing batch.
-- A batch stays seen until its own worker is removed. No worker id is issued twice, and a worker
-  that was removed stays removed.
-- `workers` lists just the known workers, in the order they were added, each with its oldest batch
-  that hasn't been seen.
-- `spawn` gives a different id to each of the first 2^64 children that one run of a task spawns.
-- Two readings of the same bytes give their nth child the same id exactly when they have the same
-  run number. That other children of different runs differ rests on chance, and is only tested.
-- A worker merges its reports into one update for each attempt, and loses none. A flush hands them
-  all over, in a batch with the next number.
-- Batches and worker ids read back from their bytes as they were. So does a task, with any run
-  number, apart from the ids that it will give its next children.
-- Starting or abandoning an order never allocates, which the compiler checks in this project's
-  builds, but not in yours.
-
-**For a restore,** which makes a new tracker, and so can undo what those calls did after the save:
-- No bytes make it panic.
-- A tracker's own save is never taken for a damaged one. It's refused, as `:bad_restart_number`,
-  exactly when that number is over 1,000,000 or no higher than the saved tracker's.
-- The restored tracker has the same id, capacity, open orders, progress, workers and seen batches.
-  Each deadline moves by the clock's shift, as far as the clock's range allows, and an order that
-  never times out still never does.
-- So long as each restore has a higher restart number, no worker id is issued again, and an earlier
-  attempt that isn't in the save stays ended: its reports never change any order.
-
-**What can still stop your program.** Every loop ends, and no index or sum can fail. (`stet add`
-mentions 3 loops that may not terminate, since it doesn't run the proofs that they end.) That leaves
-these, which none of the rules above covers:
-- **Running out of memory ends the process.** `Tracker.new`, `set_capacity` and `restore` don't
-  refuse a capacity that's too large for the machine. A restore also needs any spare room that the
-  saved orders hold up.
-- **A number that's out of range panics in your call,** and isn't refused. That's a capacity outside
-  1 to 2^32 - 1, as in `set_capacity(tracker.open_orders())` on an empty tracker, or a negative
-  batch number.
-- **The package has five calls of `panic`:** two for the limits on attempts and workers between
-  restarts, two for counters that take 2^63 batches to run out, and one for a worker with 2^32
-  updates pending.
-
-## What's only tested
-**That an order doesn't complete early rests on chance.** It would if its counts balanced while the
-ids of its unreported tasks happened to cancel. The odds are about 1 in 2^64 for each update if the
-ids are as good as random, and their mixing is only tested. They aren't cryptographic, so workers
-have to be trusted.
-
-The whole package also runs beside a plain model that lists every task (test/models/whole_package.tests), which
-checks that each order completes at its last report and no sooner. It has late, repeated, early and
-skipped batches, timeouts, retries, workers that come and go, changes of capacity, and up to 4,200
-open orders.
-
-**That a saved order completes at its last report after a crash is only tested,** since the proof
-over a whole run has nothing between a save and its restore. The model goes on working after its
-saves, restores any of them any number of times, and resends batches from before and after.
-
-That a damaged save is refused is tested, with every shorter start of one, every extra byte and
-every change of one byte. So is a save's size, with the numbers that take the most bytes.
-
-**The routine for saving and restoring is only tested.** demo/routine.tests runs it beside a model
-in which no ending is undone, through crashes that go back to any save that's kept. It also kills
-starts and saves partway, and damages their files. test/routine.sh checks that it's the routine
-above, and runs it on a real disk.
-
-test/models/fresh_run_numbers.tests runs an order beside a model of which tasks are done. If each reading has its
-own number, the order only completes when its first task is done, however often tasks are delivered
-and whatever they spawn. If each task's bytes are read once, it completes at its last report and no
-sooner.
-
-test/models/fixed_run_number.tests checks that with a fixed number, tasks that run again in the same way
-never complete an order early, and that it does complete if each id is finished once.
-
-test/calls/memory.tests checks that an order takes six words, that each of a series of lowerings gives
-its memory back, and that neither the tracker nor a worker grows with an order's tasks. Others cover
-damaged bytes, an earlier version's bytes, a restart and a million orders. They also check that a
-worker's searches stay short however orders are dealt out, that a task can't be read without a run
-number, and that a task, a worker or a tracker can't be copied. The times above were measured by
-hand. All that's checked is that a million orders save, restore, and have their capacity changed,
-each in under a second, that 500,000 are dealt out and completed in under a second, and that 500,000
-expiries after a lowering take under two.
